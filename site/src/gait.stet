@@ -41,11 +41,28 @@ pub data Limb {
 }
 
 // `poise` runs from 0, for a body that only tumbles, to 1, for one that keeps its balance.
-pub data Gait { stance: Stance, poise: F64, limbs: List<Limb> }
+pub data Gait { stance: Stance, poise: F64, steady_seconds: F64, limbs: List<Limb> }
+
+// How long a body with this many parts can keep going before it tumbles.
+table steady_seconds(size: Int) -> F64 {
+  0    => 0.0
+  1    => 0.3
+  2    => 0.9
+  3    => 1.8
+  4    => 3.2
+  5    => 6.0
+  else => F64.infinity()
+}
 
 pub fn Gait.of(body: Body) -> Gait {
   poise = F64(body.size()) / F64(grown_size)
-  var gait = Gait { stance: stance_of(body), poise, limbs: [] }
+  var gait = Gait {
+    stance: stance_of(body),
+    poise,
+    steady_seconds: steady_seconds(body.size()),
+    limbs: [],
+  }
+
   for side in 0..body.necks { gait.grow(:neck, side, side < body.heads) }
   for side in 0..body.legs { gait.grow(:leg, side, side < body.feet) }
   for side in 0..body.arms { gait.grow(:arm, side, side < body.hands) }
@@ -65,6 +82,12 @@ fn Gait.grow(edit self, kind: LimbKind, side: Int, is_whole: Bool) {
     // The two of a pair take turns, and each arm swings against the leg on its side.
     lag: pi * F64(side) + (if kind == :arm { pi } else { 0.0 }),
   })
+}
+
+// In radians a second. A body with one limb to stand on has to hop, which takes a quicker stroke.
+pub fn Gait.stroke_speed(self) -> F64 {
+  is_hopping = @limbs.count(limb => limb.kind != :neck) == 1
+  blend(6.0, 9.0, @poise) * (if is_hopping { 1.5 } else { 1.0 })
 }
 
 table neck_angle(stance: Stance) -> F64 {
