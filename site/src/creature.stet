@@ -52,7 +52,15 @@ pub const hover_height = 118.0
 
 // A round part of the creature that can touch things. `offset` is from the middle of the trunk, and
 // `motion` is the velocity that a limb adds to the trunk's.
-data Pad { offset: Vector, motion: Vector, radius: F64, grip: F64, stiffness: F64, lift: F64 }
+data Pad {
+  offset: Vector,
+  motion: Vector,
+  radius: F64,
+  grip: F64,
+  stiffness: F64,
+  lift: F64 = 0.0,
+  is_returning: Bool = false,
+}
 
 // Moves on by one tick.
 pub fn Creature.step(edit self, ground: Ground, push: Push) {
@@ -61,7 +69,7 @@ pub fn Creature.step(edit self, ground: Ground, push: Push) {
   @stroke += @drive * @gait.stroke_speed() * tick
   @keep_balance(push)
   @velocity.y += gravity * tick
-  @spin += @torque() / inertia * tick
+  @spin += @torque(ground.slope(@position.x)) / inertia * tick
 
   axis = Vector.toward(@trunk_angle())
   for place in trunk_circles { @touch(ground, trunk_pad(axis * place)) }
@@ -93,9 +101,10 @@ fn Creature.keep_balance(edit self, push: Push) {
 }
 
 // The same key rolls a body that has lost its balance, and only leans one that hasn't.
-fn Creature.torque(self) -> F64 {
+fn Creature.torque(self, slope: F64) -> F64 {
   rolling = rolling_torque * (@drive - @spin / fastest_roll * max(@drive.abs(), 0.3))
-  righting = -righting_torque * (@tilt - 0.1 * @drive).sin() - steadying_torque * @spin
+  lean = 0.1 * @drive + (if @gait.stance == :upright { 0.25 } else { 0.8 }) * slope
+  righting = -righting_torque * (@tilt - lean).sin() - steadying_torque * @spin
   blend(rolling * (1.0 + @gait.poise), righting * blend(0.5, 1.0, @gait.poise), @balance)
 }
 
@@ -105,17 +114,13 @@ fn trunk_pad(offset: Vector) -> Pad {
 
 fn Creature.limb_pad(self, limb: Limb, last_tip: Vector) -> Pad {
   tip = @tip_of(limb)
-
-  // A limb is feathered like an oar on its way forward. Otherwise a body that had fallen onto it
-  // would be dragged against the key that's held.
-  is_returning = @drive.abs() * (@stroke + limb.lag).cos() < -0.1
   Pad {
     offset: tip.turned(@tilt),
     motion: (tip - last_tip).turned(@tilt) / tick,
     radius: limb.tip_radius(),
-    grip: if is_returning { 0.05 } else { limb.grip() },
+    grip: limb.grip(),
     stiffness: if limb.kind == :neck { 25.0 } else { blend(25.0, 130.0, @gait.poise * @balance) },
-    lift: 0.0,
+    is_returning: @drive.abs() * (@stroke + limb.lag).cos() < -0.1,
   }
 }
 
@@ -129,7 +134,7 @@ fn Creature.touch(edit self, ground: Ground, pad: Pad) {
 // Water drags on the underside of a pad, so a spinning log swims as a paddle wheel does.
 fn Creature.float(edit self, pad: Pad, wetness: F64) {
   underside = pad.offset + Vector(0.0, pad.radius)
-  drag = (@velocity_at(underside) + pad.motion) * -pad.grip
+  drag = @feathered(pad, (@velocity_at(underside) + pad.motion) * -pad.grip)
   @kick(underside, (drag + Vector(0.0, -pad.lift)) * (wetness * tick))
 }
 
@@ -141,12 +146,24 @@ fn Creature.press(edit self, pad: Pad, overlap: Overlap) {
   contact = pad.offset - normal * pad.radius
   rising = (@velocity_at(contact) + pad.motion).dot(normal)
   support = max(pad.stiffness * overlap.depth - damping * rising, 0.0) * tick
-  @kick(contact, normal * support)
+  @kick(contact, (normal + @foothold(normal)) * support)
 
   along = normal.quarter_turn()
   sliding = (@velocity_at(contact) + pad.motion).dot(along)
   to_stop = -sliding / (1.0 + contact.cross(along).powi(2) / inertia)
-  @kick(contact, along * to_stop.clamp(-pad.grip * support, pad.grip * support))
+  friction = along * to_stop.clamp(-pad.grip * support, pad.grip * support)
+  @kick(contact, @feathered(pad, friction))
+}
+
+// A limb is feathered like an oar on its way forward, so that it doesn't hold the body back.
+fn Creature.feathered(self, pad: Pad, drag: Vector) -> Vector {
+  if pad.is_returning and drag.x * @drive < 0.0 { drag * 0.05 } else { drag }
+}
+
+// A body that's pushing uphill digs in, which cancels some of the slope's push downhill.
+fn Creature.foothold(self, normal: Vector) -> Vector {
+  uphill = -normal.x * @drive.sign()
+  Vector(@drive * (0.8 * uphill).clamp(0.0, blend(0.25, 0.55, @gait.poise)), 0.0)
 }
 
 fn Creature.velocity_at(self, offset: Vector) -> Vector {

@@ -87,7 +87,7 @@ fn Gait.grow(edit self, kind: LimbKind, side: Int, is_whole: Bool) {
 // In radians a second. A body with one limb to stand on has to hop, which takes a quicker stroke.
 pub fn Gait.stroke_speed(self) -> F64 {
   is_hopping = @limbs.count(limb => limb.kind != :neck) == 1
-  blend(6.0, 9.0, @poise) * (if is_hopping { 1.5 } else { 1.0 })
+  blend(6.0, 9.0, @poise) * (if is_hopping { 1.8 } else { 1.0 })
 }
 
 table neck_angle(stance: Stance) -> F64 {

@@ -94,6 +94,9 @@ pub fn Ground.level(self, x: F64) -> F64 {
   blend(from.y, to.y, (x - from.x) / spacing)
 }
 
+// The angle of the ground over about a body's length. Uphill to the right is negative.
+pub fn Ground.slope(self, x: F64) -> F64 { (@level(x + 40.0) - @level(x - 40.0)).atan2(80.0) }
+
 pub fn Ground.is_rock(self, x: F64) -> Bool { @sites.any(site => site.is_rock() and site.has(x)) }
 
 // How much of a circle is under water, from 0 to 1.

@@ -1,0 +1,60 @@
+import ./body { bodies_of_size, body_of }
+import ./creature { Creature, ticks_per_second }
+import ./routes { way_for }
+import ./scout { Scout }
+
+// Every stretch that a player can meet with this many parts awake.
+fn stretches_of_size(size: Int) -> List<Stretch> {
+  if size == 0 { return [Stretch.pick(Body.bare(), :dunes)] }
+
+  bodies_of_size(size - 1).flat_map(body => {
+    body.choices().map(part => Stretch.pick(body.waking(part), way_for(part)))
+  })
+}
+
+// Whether a scout that takes over here gets the creature to `goal` within a minute.
+fn reaches(edit creature: Creature, ground: Ground, goal: F64) -> Bool {
+  var scout = Scout()
+  for _ in 0..60 * ticks_per_second {
+    if creature.position.x >= goal { return true }
+    creature.step(ground, scout.push(creature.position.x))
+  }
+
+  false
+}
+
+// The places along a stretch from which a creature that stops for a rest can't go on to the end.
+fn traps(stretch: Stretch) -> List<F64> {
+  ground = stretch.ground
+  var found = List<F64>(), traveler = Creature(stretch.body), x = 200.0
+  while x < ground.length and reaches(edit traveler, ground, x) {
+    var rested = copy traveler
+    for _ in 0..3 * ticks_per_second { rested.step(ground, :neither) }
+    if not reaches(edit rested, ground, ground.length) { found.push(x) }
+    x += 200.0
+  }
+
+  if x < ground.length { found.push(x) }
+  found
+}
+
+test "every choice leads to a stretch, and stopping for a rest on it never strands the body" {
+  set_time_limit(120s)
+  for stretch in stretches_of_size(each(0..=6)) { expect traps(stretch) == [] }
+}
+
+test "a stretch has the landform that its way promises" {
+  size = each(1..=6)
+  expect route_for(size, :dunes).features.count(it => it.landform == :dune) >= 2
+  expect route_for(size, :rocks).features.count(it => it.landform is :boulder | :ledges) >= 2
+  expect route_for(size, :pools).features.count(it => it.landform == :pool) >= 2
+}
+
+test "the same dune is lower for a body that hops on one leg than for one with two feet" {
+  hopper = Stretch.pick(body_of([:neck, :head, :leg, :foot]), :dunes)
+  walker = Stretch.pick(body_of([:leg, :leg, :foot, :foot]), :dunes)
+  expect hopper.name == "The Whaleback" and walker.name == "The Whaleback"
+  expect walker.ground.sites[1].height == 330.0
+  expect hopper.ground.sites[1].height < 330.0
+  expect not passes_trial(hopper.body, walker.ground)
+}
