@@ -1,0 +1,120 @@
+// The rules of the journey: arriving at a checkpoint, waking a part there, and going back to one.
+import ./body { Body, Part, grown_size }
+import ./routes { way_for }
+import ./scout { passes_trial }
+import ./stretch { Stretch }
+
+// One body's share of the journey. `woke` is the part that began it, which the bare log's doesn't
+// have. `tumbles` is none until its stretch has been crossed.
+pub data Stage { stretch: Stretch, woke: Part? = none, tumbles: Size? = none }
+
+pub fn Stage.body(self) -> Body { @stretch.body }
+
+spec fn Stage.follows(self, earlier: Stage) -> Bool {
+  @woke is some(part) and @body().grew_from(earlier.body(), part)
+}
+
+// Checkpoint n is at the end of stage n, and the other log is at the end of the last stage. After
+// going back, `stages` still has the later ones, until a different choice replaces them.
+pub type Journey {
+  pub readonly stages: List<Stage>,
+  pub readonly at: Int = 0,
+  pub readonly has_arrived: Bool = false,
+}
+  claim 0 <= @at < @stages.size <= grown_size + 1
+  claim every n in 0..@stages.size { @stages[n].body().size() == n }
+  // Each body is the one before it, with just the part that was chosen in between.
+  claim every n in 1..@stages.size { @stages[n].follows(@stages[n - 1]) }
+
+pub type Phase = traveling | choosing | ended
+
+pub fn Journey.new() -> Journey {
+  claim result.phase() == :traveling and result.body() == Body.bare()
+
+  Journey { stages: [Stage { stretch: Stretch.pick(Body.bare(), :dunes) }] }
+}
+
+pub fn Journey.phase(self) -> Phase {
+  if not @has_arrived { :traveling } else if @at < grown_size { :choosing } else { :ended }
+}
+
+pub fn Journey.body(self) -> Body { @stages[@at].body() }
+
+pub fn Journey.stretch(self) -> read Stretch {
+  claim passes_trial(@body(), result.ground)
+
+  @stages[@at].stretch
+}
+
+pub fn Journey.has_reached(self, checkpoint: Int) -> Bool {
+  0 <= checkpoint < @stages.size and @stages[checkpoint].tumbles is not none
+}
+
+pub fn Journey.choice_at(self, checkpoint: Int) -> Part? {
+  if 0 <= checkpoint < @stages.size - 1 { @stages[checkpoint + 1].woke } else { none }
+}
+
+pub fn Journey.arrive(edit self, tumbles: Size) {
+  claim @has_arrived and @at == old @at and @has_reached(@at)
+  claim @body() == old @body()
+
+  @stages[@at].tumbles = tumbles
+  @has_arrived = true
+}
+
+// Returns false if this isn't the time, or the part can't wake.
+pub fn Journey.wake(edit self, part: Part) -> Bool {
+  claim result == (old @phase() == :choosing and old @body().can_wake(part))
+  claim if not result { identical(self, old self) }
+
+  // Exactly one part wakes, and no other can until the next checkpoint.
+  claim if result { @body().grew_from(old @body(), part) }
+  claim if result {
+    @at == old @at + 1 and @phase() == :traveling and @choice_at(old @at) == part
+  }
+
+  // The stages so far are never touched, and choosing as before keeps the later ones too.
+  claim every n in 0..=old @at { identical(@stages[n], (old @stages)[n]) }
+  claim if old @choice_at(@at) == part { identical(@stages, old @stages) }
+
+  if @phase() != :choosing or not @body().can_wake(part) { return false }
+  if @choice_at(@at) != part {
+    stretch = Stretch.pick(@body().waking(part), way_for(part))
+    @stages.truncate(@at + 1)
+    @stages.push(Stage { stretch, woke: part })
+  }
+
+  @at += 1
+  @has_arrived = false
+  true
+}
+
+// Returns false if the checkpoint hasn't been reached.
+pub fn Journey.return_to(edit self, checkpoint: Int) -> Bool {
+  claim result == old @has_reached(checkpoint)
+  claim if not result { identical(self, old self) }
+
+  // The choice is open again, to the body that first faced it, and nothing has been lost.
+  claim if result {
+    @at == checkpoint and @body() == (old @stages)[checkpoint].body()
+  }
+
+  claim if result and checkpoint < grown_size { @phase() == :choosing }
+  claim identical(@stages, old @stages)
+
+  if not @has_reached(checkpoint) { return false }
+  @at = checkpoint
+  @has_arrived = true
+  true
+}
+
+// Every body along the way, from the bare log on.
+pub fn Journey.ghosts(self) -> List<Body> {
+  claim if @phase() == :ended {
+    result.size == grown_size + 1 and result[grown_size] == @body()
+  }
+
+  claim every n in 0..result.size { result[n] == @stages[n].body() and result[n].size() == n }
+
+  @stages.map(stage => stage.body())
+}
