@@ -1,13 +1,25 @@
-import ./body { Body }
-import ./views/figure { Portrait }
+// Driftwood Learns to Walk. This file lays out the page and hears the keyboard.
+import ./controls
+import ./views/paddles { Paddle }
+import ./views/scene { Scene }
 
 view Page() {
-  <main class="flow">
-    <h1>"Driftwood Learns to Walk"</h1>
-    <div class="columns">
-      for part in Body.bare().choices() {
-        <div><Portrait body={Body.bare().waking(part)} newest={part}/></div>
-      }
-    </div>
+  <main
+    class="light"
+    tabindex="-1"
+    on.keydown={press(event)}
+    on.keyup={controls.release(event.code)}
+  >
+    <Scene/>
+    <Paddle push={:left}/>
+    <Paddle push={:right}/>
   </main>
+}
+
+fn press(event: KeyEvent) {
+  push = controls.push_for(event.code)
+  if push == :neither or event.ctrl or event.alt or event.meta { return }
+
+  event.prevent_default()
+  controls.hold(event.code, push)
 }

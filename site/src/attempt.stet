@@ -1,0 +1,48 @@
+// The player's attempt at one stretch.
+import ./body { Body }
+import ./creature { Creature, Push, tick }
+import ./ground { Ground }
+import ./ticker { Ticker }
+import ./vector { Vector }
+
+pub type Attempt {
+  pub readonly creature: Creature,
+  pub readonly has_begun: Bool = false,
+  ticker: Ticker = Ticker(),
+  farthest: F64 = 0.0,
+  seconds_stuck: F64 = 0.0,
+}
+
+pub fn Attempt.new(body: Body) -> Attempt { Attempt { creature: Creature(body) } }
+
+// Nothing moves before the first key, so the player starts exactly as the scouts did.
+pub fn Attempt.advance(edit self, ground: Ground, push: Push, seconds: F64) {
+  if push != :neither { @has_begun = true }
+  if not @has_begun { return }
+
+  for _ in 0..@ticker.ticks_in(seconds) {
+    if @has_crossed(ground) { return }
+    @creature.step(ground, push)
+    @note_progress(push)
+  }
+}
+
+fn Attempt.note_progress(edit self, push: Push) {
+  if push == :right { @seconds_stuck += tick }
+  if @creature.position.x > @farthest + 10.0 {
+    @farthest = @creature.position.x
+    @seconds_stuck = 0.0
+  }
+}
+
+pub fn Attempt.has_crossed(self, ground: Ground) -> Bool { @creature.position.x >= ground.length }
+
+// Someone who has wandered a long way back isn't stuck while they make up the ground.
+pub fn Attempt.is_stuck(self) -> Bool {
+  @seconds_stuck > 3.0 and @creature.position.x > @farthest - 250.0
+}
+
+// Where the creature is between two ticks. Drawing it there keeps it from juddering.
+pub fn Attempt.position(self) -> Vector {
+  @creature.position + @creature.velocity * @ticker.spare_seconds
+}

@@ -1,0 +1,31 @@
+// The two keys, and the two buttons that stand in for them on a touch screen.
+import ./creature { Push }
+
+// `source` tells apart the keys and fingers that are down at once.
+data Hold { source: Text, push: Push }
+
+var holds: List<Hold> = []
+
+// If both ways are held, the later one wins.
+pub live push: Push = @holds.last()?.push else :neither
+
+pub table push_for(code: Str) -> Push {
+  "ArrowLeft" or "KeyA"  => :left
+  "ArrowRight" or "KeyD" => :right
+  else                   => :neither
+}
+
+pub fn hold(source: Str, way: Push) {
+  release(source)
+  @holds.push(Hold { source, push: way })
+}
+
+pub fn release(source: Str) { @holds.retain(hold => hold.source != source) }
+
+// A key that's let go in another window is never reported.
+task release_on_blur {
+  loop {
+    await Window.wait_for(["blur"])
+    @holds = []
+  }
+}

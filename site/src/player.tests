@@ -1,0 +1,21 @@
+// What the page's tests do to play it, and to read it back.
+import test_tabs { BrowserTab, css, open_tab }
+import ./vector { Vector }
+
+// Ten frames a second is the slowest at which the game keeps up with the clock.
+pub fn open_game() -> BrowserTab {
+  tab = open_tab("/")
+  tab.set_frame_rate(10)
+  tab
+}
+
+// The numbers in an attribute such as "translate(3 4) rotate(90)" or "M 0 0 L 8 -2".
+pub fn numbers_in(tab: BrowserTab, selector: Str, name: Str) -> List<F64> {
+  text = tab.attribute(css(selector), name) else panic("the attribute is missing")
+  text.replace("(", " ").replace(")", " ").split(' ').list().filter_map(word => word.to_float())
+}
+
+pub fn place_of(tab: BrowserTab, selector: Str = ".player .figure") -> Vector {
+  numbers = numbers_in(tab, selector, "transform")
+  Vector(numbers[0], numbers[1])
+}
