@@ -9,6 +9,7 @@
   --gold: #ffd45e;
 
   --sand: #f3dcb0;
+  --sky-text: var(--ink);
   --sea: #5fa9b8;
 
   --wood: #bb9c7c;
@@ -20,6 +21,8 @@
 }
 
 main { position: fixed; inset: 0; overflow: clip; color: var(--ink); outline: none; user-select: none; -webkit-user-select: none }
+
+@keyframes appear { from { opacity: 0; translate: 0 .6rem } }
 
 @media (prefers-reduced-motion: reduce) {
   * { animation: none !important }

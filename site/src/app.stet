@@ -1,5 +1,8 @@
 // Driftwood Learns to Walk. This file lays out the page and hears the keyboard.
 import ./controls
+import ./game
+import ./views/caption { Caption }
+import ./views/choice { Choice }
 import ./views/paddles { Paddle }
 import ./views/scene { Scene }
 
@@ -11,15 +14,31 @@ view Page() {
     on.keyup={controls.release(event.code)}
   >
     <Scene/>
-    <Paddle push={:left}/>
-    <Paddle push={:right}/>
+    <Caption/>
+    match game.journey.phase() {
+      :traveling => {
+        <Paddle push={:left}/>
+        <Paddle push={:right}/>
+      }
+      :choosing => <Choice key={game.journey.at}/>
+      :ended => {}
+    }
   </main>
 }
 
 fn press(event: KeyEvent) {
+  // A click on the scenery takes the focus from the cards, but Enter should still wake the part.
+  if event.key == "Enter" and event.target_is_self and game.eyed is some(part) { game.wake(part) }
+
   push = controls.push_for(event.code)
   if push == :neither or event.ctrl or event.alt or event.meta { return }
 
   event.prevent_default()
+
+  // The key that carried the log into the sunlight is usually still down, and repeating.
+  if event.repeat { return }
   controls.hold(event.code, push)
+  if game.journey.phase() == :choosing {
+    choice.move(if push == :left { :previous } else { :next })
+  }
 }

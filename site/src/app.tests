@@ -1,4 +1,4 @@
-import test_tabs { css, wait }
+import test_tabs { becomes_true, css, wait }
 import ./player { numbers_in, open_game, place_of }
 
 with test_tabs
@@ -58,4 +58,13 @@ test "the first stretch is drawn with its dunes, its boulder and its pool" {
   expect sand.contains("L 440 -44 ") and sand.contains("L 1056 50 ")
   expect numbers_in(tab, ".rock", "d")[0] == 688.0
   expect numbers_in(tab, ".water", "x") == [864.0] and numbers_in(tab, ".water", "width") == [384.0]
+}
+
+test "rolling the wrong way gets a hint" {
+  tab = open_game()
+  expect tab.texts(css("h1")) == ["Driftwood Learns to Walk"]
+  tab.key_down("left")
+  wait(500ms)
+  expect tab.texts(css("h1")) == []
+  expect becomes_true(5s, () => tab.is_visible("The other log is off to the right."))
 }

@@ -6,7 +6,7 @@ import ./ticker { Ticker }
 import ./vector { Vector }
 
 pub type Attempt {
-  pub readonly creature: Creature,
+  pub creature: Creature,
   pub readonly has_begun: Bool = false,
   ticker: Ticker = Ticker(),
   farthest: F64 = 0.0,

@@ -22,10 +22,13 @@ pub fn hold(source: Str, way: Push) {
 
 pub fn release(source: Str) { @holds.retain(hold => hold.source != source) }
 
+// The buttons go away at a checkpoint, and then can't report that a finger has lifted.
+pub fn release_all() { @holds = [] }
+
 // A key that's let go in another window is never reported.
 task release_on_blur {
   loop {
     await Window.wait_for(["blur"])
-    @holds = []
+    release_all()
   }
 }

@@ -4,7 +4,7 @@ import math { tau }
 import ./body { Body }
 import ./gait { Gait, Limb }
 import ./ground { Ground, Overlap }
-import ./vector { Vector, blend }
+import ./vector { Vector, blend, easing }
 
 // Which of the two keys is held.
 pub table Push | sign: F64 {
@@ -39,7 +39,7 @@ pub type Creature {
   wobble: F64 = 0.0,   // For how many seconds it has been straining to stay up.
   balance: F64 = 0.0,  // This eases toward 1 while it stays up, and toward 0 while it tumbles.
   tilt_at_last_tumble: F64 = 0.0,
-  pub readonly tumbles: Int = 0,
+  pub readonly tumbles: Size = 0,
 }
 
 // The creature starts a little above level sand, where the sunlight holds it.
@@ -86,6 +86,23 @@ pub fn Creature.step(edit self, ground: Ground, push: Push) {
 
 // The beach doesn't go on far behind the start of a stretch.
 pub fn Creature.is_straying(self) -> Bool { @position.x < -160.0 }
+
+// In a patch of sunlight the creature weighs nothing. It drifts upright, and idly tries its limbs.
+pub fn Creature.hover(edit self, x: F64, seconds: F64) {
+  share = easing(4.0, seconds)
+  @position += (Vector(x, -hover_height) - @position) * share
+  @velocity = Vector {}
+  @tilt = blend(@tilt, (@tilt / tau).round() * tau, share)
+  @drive = blend(@drive, 0.4, share)
+  @stroke += 3.0 * seconds
+}
+
+// Takes on another body. Its stance may differ, so the tilt changes to keep the trunk where it is.
+pub fn Creature.reshape(edit self, body: Body) {
+  angle = @trunk_angle()
+  @gait = Gait.of(body)
+  @tilt = angle - @gait.stance.pitch
+}
 
 pub fn Creature.trunk_angle(self) -> F64 { @tilt + @gait.stance.pitch }
 

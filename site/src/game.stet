@@ -1,12 +1,16 @@
 // The state of the game, and the loop that moves it.
 import ./attempt { Attempt }
+import ./body { Part }
 import ./controls
 import ./journey { Journey }
 import ./pose { Pose }
-import ./vector { Vector }
+import ./vector { Vector, easing }
 
 pub var journey = Journey()
 pub var attempt = Attempt(@journey.body())
+
+// At a checkpoint, this is the part that the player is thinking of waking.
+pub var eyed: Part? = none
 
 // The place that the picture is centered on, measured from the start of this stretch.
 pub var camera = Vector(look_ahead, 0.0)
@@ -28,12 +32,49 @@ task animate {
 }
 
 fn advance(seconds: F64) {
+  match @journey.phase() {
+    :traveling => travel(seconds)
+    :choosing => @attempt.creature.hover(@ground.length, seconds)
+    :ended => {}
+  }
+
+  @camera += (camera_target() - @camera) * easing(3.5, seconds)
+}
+
+fn travel(seconds: F64) {
   @attempt.advance(@ground, controls.push, seconds)
-  @camera += (camera_target() - @camera) * (1.0 - (-3.5 * seconds).exp())
+  if not @attempt.has_crossed(@ground) { return }
+
+  @journey.arrive(@attempt.creature.tumbles)
+  open_checkpoint()
+}
+
+fn open_checkpoint() {
+  controls.release_all()
+  if @journey.phase() == :choosing {
+    eye(@journey.choice_at(@journey.at) else @journey.body().choices()[0])
+  }
+}
+
+// Shows the part on the log, without waking it.
+pub fn eye(part: Part) {
+  @eyed = part
+  @attempt.creature.reshape(@journey.body().waking(part))
+}
+
+pub fn wake(part: Part) {
+  crossed = @ground.length
+  if not @journey.wake(part) { return }
+
+  @camera.x -= crossed
+  @attempt = Attempt(@journey.body())
+  @eyed = none
 }
 
 // The camera follows the ground under the log, so that it doesn't bounce with every tumble.
 fn camera_target() -> Vector {
+  if @journey.has_arrived { return Vector(@ground.length, 0.0) }
+
   x = @attempt.position().x
   Vector(x + look_ahead, 0.75 * min(@ground.level(x), 40.0))
 }

@@ -1,5 +1,5 @@
 // What the page's tests do to play it, and to read it back.
-import test_tabs { BrowserTab, css, open_tab }
+import test_tabs { BrowserTab, becomes_true, css, open_tab }
 import ./vector { Vector }
 
 // Ten frames a second is the slowest at which the game keeps up with the clock.
@@ -19,3 +19,20 @@ pub fn place_of(tab: BrowserTab, selector: Str = ".player .figure") -> Vector {
   numbers = numbers_in(tab, selector, "transform")
   Vector(numbers[0], numbers[1])
 }
+
+// Holds the right key until the end of the stretch.
+pub fn cross(tab: BrowserTab) {
+  tab.key_down("right")
+  if not becomes_true(40s, () => not tab.is_visible("Go right")) {
+    panic("the log didn't get across")
+  }
+
+  tab.key_up("right")
+}
+
+// How many arms, hands, legs, feet, necks and heads are drawn in a figure.
+pub fn parts_drawn(tab: BrowserTab, figure: Str = ".player") -> List<Int> {
+  ["arm", "hand", "leg", "foot", "neck", "head"].map(part => tab.count(css("{figure} .{part}")))
+}
+
+pub fn offers(tab: BrowserTab) -> List<Text> { tab.texts(css(".offer strong")) }

@@ -19,3 +19,6 @@ pub fn Vector.turned(self, angle: F64) -> Vector {
 
 // The number that's `share` of the way from `from` to `to`.
 pub fn blend(from: F64, to: F64, share: F64) -> F64 { from + (to - from) * share }
+
+// The share of a gap to close in this many seconds, so that it shrinks alike at any frame rate.
+pub fn easing(rate: F64, seconds: F64) -> F64 { 1.0 - (-rate * seconds).exp() }

@@ -1,7 +1,10 @@
 // The whole picture, which fills the window.
+import ../body { grown_size }
+import ../creature { hover_height }
 import ../game
 import ../vector { Vector }
 import ./figure { Figure }
+import ./sunlight
 import ./svg
 import ./terrain { Terrain }
 
@@ -27,9 +30,37 @@ pub view Scene() {
     role="img"
     aria-label="The beach"
   >
-    <g transform={svg.placed(-game.camera)}>
-      <g class="player"><Figure pose={game.pose}/></g>
-      <Terrain ground={game.ground} from={-terrain.beyond}/>
-    </g>
+    <defs><sunlight.SunlightPaint/></defs>
+    <g transform={svg.placed(-game.camera)}><Beach key={game.journey.at}/></g>
   </svg>
+}
+
+view Beach() {
+  live at = game.journey.at
+  live checkpoints: List<F64> = match @at {
+    0 => [game.ground.length]
+    body.grown_size => [0.0]
+    else => [0.0, game.ground.length]
+  }
+
+  // A part stays golden from when it's first eyed until the log sets off with it.
+  live newest = if game.attempt.has_begun or game.journey.has_arrived {
+    game.eyed
+  } else {
+    game.journey.stages[@at].woke
+  }
+
+  for i, x in @checkpoints key i { <sunlight.Shaft x={x}/> }
+  <g class="player"><Figure pose={game.pose} newest={@newest}/></g>
+  if @at > 0 {
+    behind = game.journey.stages[@at - 1].stretch.ground
+    <g transform="translate({-behind.length} 0)">
+      <Terrain ground={behind} from={-terrain.beyond}/>
+    </g>
+  }
+  <g class="ahead">
+    <Terrain ground={game.ground} from={if @at == 0 { -terrain.beyond } else { 0.0 }} runs_on/>
+  </g>
+  for i, x in @checkpoints key i { <sunlight.Patch x={x}/> }
+  if @at > 0 and not game.journey.has_arrived { <sunlight.Burst y={-hover_height}/> }
 }

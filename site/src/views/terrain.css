@@ -11,7 +11,7 @@
 .rim { fill: none; stroke: color-mix(in oklab, #8d93a5, var(--sand) 40%); stroke-width: 3; stroke-linejoin: round }
 
 /* A stretch rises out of level sand when it's picked. */
-.rising { animation: rise 1.1s cubic-bezier(.2, .8, .2, 1) }
+:global(.ahead) .rising { animation: rise 1.1s cubic-bezier(.2, .8, .2, 1) }
 
 @keyframes rise { from { scale: 1 .03 } }
 @keyframes ripple { to { stroke-dashoffset: -120 } }

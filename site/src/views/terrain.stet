@@ -6,12 +6,12 @@ import ./svg
 // This is far enough to be off any screen.
 pub const beyond = 5000.0
 
-// The sand begins at `from`, and runs on past the end of the stretch.
-pub view Terrain(ground: Ground, from: F64) {
+// The sand begins at `from`. Unless it `runs_on`, it ends just inside the next stretch.
+pub view Terrain(ground: Ground, from: F64, runs_on: Bool = false) {
   live surface =
     ground.sites.filter(site => not site.is_rock()).flat_map(site => ground.outline(site))
-  live sand = svg.line_through([Vector(from, 0.0)] + @surface)
-    + " H {ground.length + beyond} V 40000 H {from} Z"
+  live to = ground.length + (if runs_on { beyond } else { 100.0 })
+  live sand = svg.line_through([Vector(from, 0.0)] + @surface) + " H {@to} V 40000 H {from} Z"
 
   <g class="terrain">
     <g class="rising">

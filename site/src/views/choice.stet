@@ -1,0 +1,51 @@
+// The choice that's offered in a patch of sunlight.
+import widgets/list_keys
+import ../body { Part }
+import ../game
+import ../routes { way_for }
+import ../words
+import ./figure { Portrait }
+
+pub view Choice() {
+  live earlier = game.journey.choice_at(game.journey.at)
+
+  <section class="choice" aria-label="Parts that can wake">
+    <div class="cards">
+      for part in game.journey.body().choices() {
+        <Card part={part} was_chosen={@earlier == part}/>
+      }
+    </div>
+  </section>
+}
+
+view Card(part: Part, was_chosen: Bool) {
+  live body = game.journey.body().waking(part)
+  live title = "Wake {words.part_name(@body, part)}"
+
+  <button
+    class="plain offer"
+    class.eyed={game.eyed == part}
+    aria-label={@title}
+    aria-describedby="about-{part.name}"
+    autofocus={game.eyed == part}
+    on.focus={game.eye(part)}
+    on.pointermove={game.eye(part)}
+    on.click={game.wake(part)}
+  >
+    if was_chosen { <mark>"Your choice"</mark> }
+    <span class="picture"><Portrait body={@body} newest={part}/></span>
+    <strong>{@title}</strong>
+    <span id="about-{part.name}">
+      <span class="promise">{words.promise(part, @body.count(part))}</span>
+      <span class="way {way_for(part).name}">"On to {way_for(part).title}"</span>
+    </span>
+  </button>
+}
+
+// The two keys that move the log also move along the cards.
+pub fn move(way: list_keys.Move) {
+  parts = game.journey.body().choices()
+  current = parts.find_where(part => game.eyed == part)
+  next = list_keys.item_after(way, current, parts.size, :wrap, _ => true) else return
+  game.eye(parts[next])
+}

@@ -1,0 +1,58 @@
+import test_tabs { becomes_true, css, wait }
+import ../player { cross, offers, open_game, parts_drawn, place_of }
+
+with test_tabs
+
+test "the first sunlight offers an arm, a leg or a neck, and the next offers that limb's end" {
+  tab = open_game()
+  expect offers(tab) == []
+  cross(tab)
+  expect offers(tab) == ["Wake an arm", "Wake a leg", "Wake a neck"]
+  expect tab.texts(css(".way")) == ["On to rocks", "On to dunes", "On to tide pools"]
+
+  tab.click("Wake an arm")
+  expect parts_drawn(tab) == [1, 0, 0, 0, 0, 0] and offers(tab) == []
+  expect tab.texts(css("h1")) == ["Cobble Strand"] and tab.count(css(".ahead .rock")) == 3
+
+  cross(tab)
+  expect offers(tab) == ["Wake a second arm", "Wake a hand", "Wake a leg", "Wake a neck"]
+  expect tab.count(css(".player .new")) == 1 and tab.count(css(".player .far.new")) == 1
+  tab.click("Wake a hand")
+  expect parts_drawn(tab) == [1, 1, 0, 0, 0, 0] and tab.count(css(".player .hand.new")) == 1
+}
+
+test "the two keys try each part on the log, and Enter wakes just one" {
+  tab = open_game()
+  cross(tab)
+  tab.press("right")
+  expect parts_drawn(tab) == [0, 0, 1, 0, 0, 0] and tab.is_focused("Wake a leg")
+  tab.press("left")
+  tab.press("left")
+  expect tab.is_focused("Wake a neck")
+
+  if each(false, true) { tab.focus(css("main")) }
+  tab.press("enter")
+  tab.press("enter")
+  expect parts_drawn(tab) == [0, 0, 0, 0, 1, 0] and tab.is_visible("Shrimp Shallows")
+}
+
+test "a key that's still down on arriving neither moves the choice nor starts the next stretch" {
+  tab = open_game()
+  tab.key_down("right")
+  expect becomes_true(40s, () => tab.is_visible("Wake an arm"))
+  tab.key_repeat("right")
+  expect tab.is_focused("Wake an arm")
+  tab.click("Wake a leg")
+  wait(2s)
+  expect place_of(tab).x == 0.0
+}
+
+test "a finger that lifts after its paddle has gone doesn't stay held" {
+  tab = open_game()
+  tab.finger_down("Go right", 10.0, 10.0)
+  wait(18s)
+  tab.finger_up()
+  tab.tap("Wake a leg")
+  wait(1s)
+  expect tab.count(css(".held")) == 0 and place_of(tab).x == 0.0
+}
