@@ -7,12 +7,10 @@
   --ink: #3b2a22;
   --paper: #fffaf0;
   --gold: #ffd45e;
-
-  --sand: #f3dcb0;
   --sky-text: var(--ink);
-  --sea: #5fa9b8;
 
   --wood: #bb9c7c;
+  --other-wood: #cf8f72;
   --far-wood: #96795e;
   --heartwood: #ead3ac;
   --bark: #4d382b;
@@ -21,6 +19,25 @@
 }
 
 main { position: fixed; inset: 0; overflow: clip; color: var(--ink); outline: none; user-select: none; -webkit-user-select: none }
+
+/* The journey takes a day, and each stretch has its hour. These are registered so that they can fade. */
+@property --sky { syntax: "<color>"; inherits: true; initial-value: #b3bfe0 }
+@property --haze { syntax: "<color>"; inherits: true; initial-value: #ffdcc0 }
+@property --sea { syntax: "<color>"; inherits: true; initial-value: #6f9fb8 }
+@property --sand { syntax: "<color>"; inherits: true; initial-value: #f3d7b6 }
+
+main {
+  background: linear-gradient(var(--sky), var(--haze) 48%);
+  transition: --sky 3s, --haze 3s, --sea 3s, --sand 3s;
+}
+
+.hour-0 { --sun-height: -14px }
+.hour-1 { --sky: #9fc6e6; --haze: #fdebcf; --sea: #5ba5bb; --sand: #f5dcb2; --sun-height: -80px }
+.hour-2 { --sky: #86c4ea; --haze: #e9f5ea; --sea: #43a3bb; --sand: #f7e0ae; --sun-height: -150px }
+.hour-3 { --sky: #76bfec; --haze: #dcf3f5; --sea: #2f9fbc; --sand: #f9e4b0; --sun-height: -195px }
+.hour-4 { --sky: #8abde0; --haze: #f8efcf; --sea: #3e9ab0; --sand: #f6dba4; --sun-height: -150px }
+.hour-5 { --sky: #a9b6d8; --haze: #ffdda0; --sea: #528fa8; --sand: #f4cf98; --sun-height: -85px }
+.hour-6 { --sky: #bd9fca; --haze: #ffbd87; --sea: #667fa8; --sand: #eebf96; --sun-height: -26px }
 
 @keyframes appear { from { opacity: 0; translate: 0 .6rem } }
 

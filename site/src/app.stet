@@ -8,7 +8,7 @@ import ./views/scene { Scene }
 
 view Page() {
   <main
-    class="light"
+    class="light hour-{game.journey.at}"
     tabindex="-1"
     on.keydown={press(event)}
     on.keyup={controls.release(event.code)}

@@ -3,6 +3,7 @@ import ../body { grown_size }
 import ../creature { hover_height }
 import ../game
 import ../vector { Vector }
+import ./backdrop { Backdrop }
 import ./figure { Figure }
 import ./sunlight
 import ./svg
@@ -23,6 +24,9 @@ live extent = {
   pixels * max(500.0 / pixels.x, 620.0 / pixels.y)
 }
 
+live distance_behind =
+  game.journey.stages[..game.journey.at].sum(stage => stage.stretch.ground.length)
+
 pub view Scene() {
   <svg
     class="scene"
@@ -31,6 +35,13 @@ pub view Scene() {
     aria-label="The beach"
   >
     <defs><sunlight.SunlightPaint/></defs>
+    <g transform={svg.placed(Vector(0.0, -0.3 * game.camera.y))}>
+      <Backdrop
+        distance={@distance_behind + game.camera.x}
+        stage={game.journey.at}
+        width={@extent.x}
+      />
+    </g>
     <g transform={svg.placed(-game.camera)}><Beach key={game.journey.at}/></g>
   </svg>
 }
@@ -51,7 +62,9 @@ view Beach() {
   }
 
   for i, x in @checkpoints key i { <sunlight.Shaft x={x}/> }
-  <g class="player"><Figure pose={game.pose} newest={@newest}/></g>
+  <g class="player" class.washing-up={not game.journey.has_reached(0)}>
+    <Figure pose={game.pose} newest={@newest}/>
+  </g>
   if @at > 0 {
     behind = game.journey.stages[@at - 1].stretch.ground
     <g transform="translate({-behind.length} 0)">

@@ -13,7 +13,7 @@ pub view SunlightPaint() {
 }
 
 pub view Shaft(x: F64) {
-  <g class="shaft" transform="translate({x} 0) skewX(-12)">
+  <g class="shaft" transform="translate({x} 0) skewX(12)">
     for half in [130, 92, 50] {
       <rect x={-half} y="-760" width={2 * half} height="762" fill="url(#shaft)"/>
     }

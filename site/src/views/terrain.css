@@ -8,6 +8,7 @@
 
 .rock { fill: color-mix(in oklab, #4d5266, var(--sand) 12%) }
 .lit { fill: color-mix(in oklab, #646a7e, var(--sand) 24%) }
+.crack { fill: none; stroke: #2b2e40; stroke-width: 1.6; stroke-linecap: round; stroke-linejoin: round; opacity: .3 }
 .rim { fill: none; stroke: color-mix(in oklab, #8d93a5, var(--sand) 40%); stroke-width: 3; stroke-linejoin: round }
 
 /* A stretch rises out of level sand when it's picked. */

@@ -2,6 +2,7 @@
 import ../ground { Ground, Site, water_level }
 import ../vector { Vector }
 import ./svg
+import ./wildlife { Wildlife }
 
 // This is far enough to be off any screen.
 pub const beyond = 5000.0
@@ -23,6 +24,7 @@ pub view Terrain(ground: Ground, from: F64, runs_on: Bool = false) {
     for layer, depth in [0, 5, 46, 112] key layer {
       <g transform="translate(0 {depth})"><path class="rising sand layer-{layer}" d={@sand}/></g>
     }
+    <g class="rising"><Wildlife ground={ground}/></g>
   </g>
 }
 
@@ -42,5 +44,12 @@ view Rock(site: Site, outline: [Vector]) {
 
   <path class="rock" d="{svg.line_through(outline)} v 4 H {site.left} Z"/>
   <path class="lit" d="{svg.line_through(@lit_side)} {@ridge} L {site.across(0.45)} 2 Z"/>
+  for n, share in [0.24, 0.41, 0.7, 0.82] key n {
+    top = outline[(F64(outline.size) * share).to_int_clamped(0, outline.size - 1)]
+    <path
+      class="crack"
+      d="M {svg.point(top)} l 4 {-0.2 * top.y} l -7 {-0.14 * top.y} l 5 {-0.07 * F64(n + 1) * top.y}"
+    />
+  }
   <path class="rim" d={svg.line_through(outline)}/>
 }
