@@ -1,10 +1,14 @@
 // Driftwood Learns to Walk. This file lays out the page and hears the keyboard.
+import widgets/dialog
+import widgets/tooltips
 import ./controls
 import ./game
 import ./views/caption { Caption }
 import ./views/choice { Choice }
 import ./views/paddles { Paddle }
 import ./views/scene { Scene }
+import ./views/toolbar { Toolbar }
+import ./views/trail { Trail }
 
 view Page() {
   <main
@@ -14,6 +18,8 @@ view Page() {
     on.keyup={controls.release(event.code)}
   >
     <Scene/>
+    <Trail/>
+    <Toolbar/>
     <Caption/>
     match game.journey.phase() {
       :traveling => {
@@ -23,10 +29,14 @@ view Page() {
       :choosing => <Choice key={game.journey.at}/>
       :ended => {}
     }
+    <dialog.ConfirmDialog/>
+    <tooltips.Tooltips/>
   </main>
 }
 
 fn press(event: KeyEvent) {
+  toolbar.press(event)
+
   // A click on the scenery takes the focus from the cards, but Enter should still wake the part.
   if event.key == "Enter" and event.target_is_self and game.eyed is some(part) { game.wake(part) }
 

@@ -13,7 +13,9 @@ pub type Attempt {
   seconds_stuck: F64 = 0.0,
 }
 
-pub fn Attempt.new(body: Body) -> Attempt { Attempt { creature: Creature(body) } }
+pub fn Attempt.new(body: Body, x: F64 = 0.0) -> Attempt {
+  Attempt { creature: Creature(body, x: x) }
+}
 
 // Nothing moves before the first key, so the player starts exactly as the scouts did.
 pub fn Attempt.advance(edit self, ground: Ground, push: Push, seconds: F64) {

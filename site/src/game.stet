@@ -67,8 +67,32 @@ pub fn wake(part: Part) {
   if not @journey.wake(part) { return }
 
   @camera.x -= crossed
+  retry()
+}
+
+// Puts the log at the start of the stretch that it's on.
+pub fn retry() {
+  if @journey.has_arrived { return }
+
   @attempt = Attempt(@journey.body())
   @eyed = none
+}
+
+pub fn return_to(checkpoint: Int) {
+  if @journey.return_to(checkpoint) { cut_to_journey() }
+}
+
+pub fn start_over() {
+  @journey = Journey()
+  cut_to_journey()
+}
+
+// Puts the log and the camera wherever the journey now is.
+fn cut_to_journey() {
+  @attempt = Attempt(@journey.body(), x: if @journey.has_arrived { @ground.length } else { 0.0 })
+  @eyed = none
+  @camera = camera_target()
+  if @journey.has_arrived { open_checkpoint() }
 }
 
 // The camera follows the ground under the log, so that it doesn't bounce with every tumble.

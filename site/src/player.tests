@@ -1,5 +1,5 @@
 // What the page's tests do to play it, and to read it back.
-import test_tabs { BrowserTab, becomes_true, css, open_tab }
+import test_tabs { BrowserTab, becomes_true, css, open_tab, wait }
 import ./vector { Vector }
 
 // Ten frames a second is the slowest at which the game keeps up with the clock.
@@ -20,14 +20,20 @@ pub fn place_of(tab: BrowserTab, selector: Str = ".player .figure") -> Vector {
   Vector(numbers[0], numbers[1])
 }
 
-// Holds the right key until the end of the stretch.
+// Plays to the end of the stretch, and takes a run-up whenever the page suggests one.
 pub fn cross(tab: BrowserTab) {
   tab.key_down("right")
-  if not becomes_true(40s, () => not tab.is_visible("Go right")) {
-    panic("the log didn't get across")
+  for _ in 0..8 {
+    _ = becomes_true(40s, () => not tab.is_visible("Go right") or tab.is_visible("Stuck?"))
+    if not tab.is_visible("Go right") { return tab.key_up("right") }
+
+    tab.key_down("left")
+    wait(1s)
+    tab.key_up("left")
+    wait(4s)
   }
 
-  tab.key_up("right")
+  panic("the log didn't get across")
 }
 
 // How many arms, hands, legs, feet, necks and heads are drawn in a figure.

@@ -42,7 +42,10 @@ fn hint() -> Lines? {
   }
 
   if not game.attempt.is_stuck() { return none }
-  Lines { heading: "Stuck?", detail: "Back up with ←, and take a run at it." }
+  Lines {
+    heading: "Stuck?",
+    detail: "Back up with ←, and take a run at it. Or retry the stretch with R.",
+  }
 }
 
 pub view Caption() {

@@ -1,0 +1,57 @@
+// The commands that aren't moves, as buttons and as shortcuts.
+import icons { Icon }
+import widgets/dialog
+import widgets/shortcuts
+import ../controls
+import ../game
+
+table Command | label: Str           | keys: Str {
+  retry       | "Retry this stretch" | "r"
+  start_over  | "Start over"         | "n"
+}
+
+var listener = shortcuts.Listener()
+
+pub fn press(event: KeyEvent) {
+  commands = Command.all.map(id => shortcuts.Command { id, label: id.label, keys: id.keys })
+  if @listener.press(event, commands) is some(command) { run(command) }
+}
+
+fn run(command: Command) {
+  match command {
+    :retry => game.retry()
+    :start_over => ask_to_start_over()
+  }
+}
+
+pub action ask_to_start_over() {
+  skip if running
+
+  controls.release_all()
+  detail = "The log goes back to the sea, and every checkpoint is forgotten."
+  if await dialog.confirm("Start over?", detail: detail, accept: "Wash ashore again") {
+    game.start_over()
+  }
+}
+
+pub view Toolbar() {
+  <div class="toolbar">
+    <Tool command={:retry} disabled={game.journey.has_arrived}>
+      <Icon name={icons.rotate_ccw}/>
+    </Tool>
+    <Tool command={:start_over}><Icon name={icons.sunrise}/></Tool>
+  </div>
+}
+
+view Tool(command: Command, children: view(), ...button) {
+  <button
+    class="plain"
+    aria-label={command.label}
+    data-tip={command.label}
+    data-tip-keys={command.keys.upper_ascii()}
+    on.click={run(command)}
+    ...
+  >
+    children()
+  </button>
+}
