@@ -38,6 +38,7 @@ main {
 .hour-4 { --sky: #8abde0; --haze: #f8efcf; --sea: #3e9ab0; --sand: #f6dba4; --sun-height: -150px }
 .hour-5 { --sky: #a9b6d8; --haze: #ffdda0; --sea: #528fa8; --sand: #f4cf98; --sun-height: -85px }
 .hour-6 { --sky: #bd9fca; --haze: #ffbd87; --sea: #667fa8; --sand: #eebf96; --sun-height: -26px }
+.dusk { --sky: #22245a; --haze: #b56a8c; --sea: #3a4380; --sand: #c79d94; --sun-height: 14px; --starlight: .9; --sky-text: var(--paper) }
 
 @keyframes appear { from { opacity: 0; translate: 0 .6rem } }
 

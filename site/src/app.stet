@@ -5,6 +5,7 @@ import ./controls
 import ./game
 import ./views/caption { Caption }
 import ./views/choice { Choice }
+import ./views/ending { Ending }
 import ./views/paddles { Paddle }
 import ./views/scene { Scene }
 import ./views/toolbar { Toolbar }
@@ -13,6 +14,7 @@ import ./views/trail { Trail }
 view Page() {
   <main
     class="light hour-{game.journey.at}"
+    class.dusk={game.journey.phase() == :ended}
     tabindex="-1"
     on.keydown={press(event)}
     on.keyup={controls.release(event.code)}
@@ -27,7 +29,7 @@ view Page() {
         <Paddle push={:right}/>
       }
       :choosing => <Choice key={game.journey.at}/>
-      :ended => {}
+      :ended => <Ending/>
     }
     <dialog.ConfirmDialog/>
     <tooltips.Tooltips/>

@@ -29,6 +29,11 @@ pub fn Attempt.advance(edit self, ground: Ground, push: Push, seconds: F64) {
   }
 }
 
+// Lets the creature come to a stand, once it has crossed the last stretch.
+pub fn Attempt.settle(edit self, ground: Ground, seconds: F64) {
+  for _ in 0..@ticker.ticks_in(seconds) { @creature.step(ground, :neither) }
+}
+
 fn Attempt.note_progress(edit self, push: Push) {
   if push == :right { @seconds_stuck += tick }
   if @creature.position.x > @farthest + 10.0 {

@@ -4,10 +4,12 @@ import ./body { Part }
 import ./controls
 import ./journey { Journey }
 import ./pose { Pose }
+import ./procession { Procession }
 import ./vector { Vector, easing }
 
 pub var journey = Journey()
 pub var attempt = Attempt(@journey.body())
+pub var procession = Procession([])
 
 // At a checkpoint, this is the part that the player is thinking of waking.
 pub var eyed: Part? = none
@@ -19,6 +21,9 @@ pub live ground = @journey.stretch().ground
 pub live pose = Pose { ..Pose.of(@attempt.creature, @ground), position: @attempt.position() }
 
 const look_ahead = 110.0
+
+// How far the other log lies beyond the end of the last stretch.
+pub const meeting_gap = 150.0
 
 task animate {
   var last_frame = await Window.next_frame()
@@ -35,7 +40,10 @@ fn advance(seconds: F64) {
   match @journey.phase() {
     :traveling => travel(seconds)
     :choosing => @attempt.creature.hover(@ground.length, seconds)
-    :ended => {}
+    :ended => {
+      @attempt.settle(@ground, seconds)
+      @procession.advance(seconds)
+    }
   }
 
   @camera += (camera_target() - @camera) * easing(3.5, seconds)
@@ -51,6 +59,7 @@ fn travel(seconds: F64) {
 
 fn open_checkpoint() {
   controls.release_all()
+  @procession = Procession(if @journey.phase() == :ended { @journey.ghosts() } else { [] })
   if @journey.phase() == :choosing {
     eye(@journey.choice_at(@journey.at) else @journey.body().choices()[0])
   }
@@ -97,6 +106,7 @@ fn cut_to_journey() {
 
 // The camera follows the ground under the log, so that it doesn't bounce with every tumble.
 fn camera_target() -> Vector {
+  if @journey.phase() == :ended { return Vector(@ground.length + meeting_gap / 2.0, -70.0) }
   if @journey.has_arrived { return Vector(@ground.length, 0.0) }
 
   x = @attempt.position().x

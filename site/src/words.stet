@@ -1,6 +1,6 @@
 // What the page calls things.
 import ./body { Body, Part }
-import ./gait { stance_of }
+import ./gait { Stance, stance_of }
 
 // Names the part that made this body, as in "a second arm".
 pub fn part_name(body: Body, part: Part) -> Text {
@@ -22,22 +22,26 @@ pub table promise(part: Part, count: Int) -> Str {
 
 // Says how a body gets about.
 pub fn gait_name(body: Body) -> Str {
-  if body.size() == 0 { return "Rolling" }
-
-  match stance_of(body) {
-    :lying => if body.heads == 0 { "Nodding" } else { "Head over heels" }
-    :propped => if body.arms == 1 { "Flopping" } else { "Rowing" }
-    :handstand => by_size(body, "Cartwheeling", "Teetering", "Walking on its hands")
-    :crouched => by_size(body, "Scrambling", "Loping", "Walking")
-    :upright if body.legs == 1 => "Hopping"
-    :upright => by_size(body, "Stumbling", "Toddling", "Walking")
-  }
+  name_for(stance_of(body), body.arms + body.legs, body.size())
 }
 
-fn by_size(body: Body, young: Str, nearly: Str, grown: Str) -> Str {
-  match body.size() {
-    6 => grown
-    5 => nearly
-    else => young
-  }
+table name_for(stance: Stance, arms_and_legs: Int, size: Int) -> Str {
+  :lying     | _ | 0 => "Rolling"
+  :lying     | _ | 1 => "Nodding"
+  :lying     | _ | _ => "Somersaulting"
+  :propped   | 1 | _ => "Flopping"
+  :propped   | _ | _ => "Rowing"
+  :upright   | 1 | _ => "Hopping"
+  :handstand | _ | 6 => "Handwalking"
+  _          | _ | 6 => "Walking"
+  :handstand | _ | 4 => "Cartwheeling"
+  :handstand | _ | _ => "Teetering"
+  :crouched  | _ | 2 => "Scrabbling"
+  :crouched  | _ | 3 => "Scrambling"
+  :crouched  | _ | 4 => "Lolloping"
+  :crouched  | _ | _ => "Loping"
+  :upright   | _ | 2 => "Stumbling"
+  :upright   | _ | 3 => "Lurching"
+  :upright   | _ | 4 => "Tottering"
+  :upright   | _ | _ => "Toddling"
 }

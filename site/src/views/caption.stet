@@ -7,7 +7,7 @@ data Lines { heading: Text, detail: Text }
 live lines: Lines? = match game.journey.phase() {
   :choosing => at_checkpoint()
   :traveling => if game.attempt.has_begun { hint() } else { before_setting_off() }
-  :ended => none
+  :ended => Lines { heading: "Together", detail: "It took every one of these bodies to get here." }
 }
 
 fn at_checkpoint() -> Lines {

@@ -4,6 +4,7 @@ import ../creature { hover_height }
 import ../game
 import ../vector { Vector }
 import ./backdrop { Backdrop }
+import ./ending { Ghosts, OtherLog }
 import ./figure { Figure }
 import ./sunlight
 import ./svg
@@ -41,6 +42,7 @@ pub view Scene() {
         stage={game.journey.at}
         width={@extent.x}
       />
+      if game.journey.phase() == :ended { <Ghosts width={@extent.x}/> }
     </g>
     <g transform={svg.placed(-game.camera)}><Beach key={game.journey.at}/></g>
   </svg>
@@ -48,11 +50,10 @@ pub view Scene() {
 
 view Beach() {
   live at = game.journey.at
-  live checkpoints: List<F64> = match @at {
-    0 => [game.ground.length]
-    body.grown_size => [0.0]
-    else => [0.0, game.ground.length]
-  }
+
+  // The last patch of sunlight is the other log's, and the player stops just short of it.
+  live goal = game.ground.length + (if @at == grown_size { game.meeting_gap } else { 0.0 })
+  live checkpoints: List<F64> = if @at == 0 { [@goal] } else { [0.0, @goal] }
 
   // A part stays golden from when it's first eyed until the log sets off with it.
   live newest = if game.attempt.has_begun or game.journey.has_arrived {
@@ -62,6 +63,7 @@ view Beach() {
   }
 
   for i, x in @checkpoints key i { <sunlight.Shaft x={x}/> }
+  if @at == grown_size { <OtherLog x={@goal}/> }
   <g class="player" class.washing-up={not game.journey.has_reached(0)}>
     <Figure pose={game.pose} newest={@newest}/>
   </g>

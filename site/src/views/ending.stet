@@ -1,0 +1,51 @@
+// The other log, the ghosts, and the list of the bodies that they were.
+import ../game
+import ../journey { Stage }
+import ../words
+import ./backdrop { horizon }
+import ./figure { Figure, Portrait }
+import ./toolbar
+
+// It faces the way that the player comes from.
+pub view OtherLog(x: F64) {
+  <g class="other-log" transform="translate({x} 0) scale(-1 1)">
+    <Figure
+      pose={game.procession.other_log_pose()}
+      newest={:arm}
+      is_asleep={game.journey.phase() != :ended}
+    />
+  </g>
+}
+
+// The ghosts walk along the horizon, and are smaller in a narrow window so that more of them fit.
+pub view Ghosts(width: F64) {
+  <g transform="translate(0 {horizon}) scale({(width / 1300.0).clamp(0.42, 0.8)})">
+    for n, ghost in game.procession.in_line() key n {
+      <g class="ghost" opacity={0.88 * ghost.opacity}><Figure pose={ghost.pose}/></g>
+    }
+  </g>
+}
+
+pub view Ending() {
+  <section class="ending" aria-label="Every body along the way">
+    <ol>
+      for n, stage in game.journey.stages key n { <Memory stage={stage}/> }
+    </ol>
+    <p>
+      "Pick a checkpoint above to grow another way, or "
+      <button class="link" on.click={toolbar.ask_to_start_over()}>"start over"</button>
+      "."
+    </p>
+  </section>
+}
+
+view Memory(stage: Stage) {
+  <li>
+    <span class="picture"><Portrait body={stage.body()} newest={stage.woke}/></span>
+    <strong>{words.gait_name(stage.body())}</strong>
+    <span class="place">{stage.stretch.name}</span>
+    if stage.tumbles is some(tumbles) {
+      <span class="tumbles">{tumbles.with_noun("tumble", "tumbles")}</span>
+    }
+  </li>
+}

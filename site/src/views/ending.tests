@@ -1,0 +1,56 @@
+import test_tabs { css, wait }
+import ../player { cross, numbers_in, offers, open_game, parts_drawn, place_of }
+
+with test_tabs
+
+test "a whole journey ends with a ghost of each body, in order" {
+  set_time_limit(5m)
+  tab = open_game()
+  var turns_drawn = List<F64>()
+  for part in ["a leg", "a second leg", "an arm", "a foot", "a neck", "a head"] {
+    cross(tab)
+    wait(1s)
+    turns = numbers_in(tab, ".player .figure", "transform")[2] / 360.0
+    turns_drawn.push(turns.round())
+    tab.click("Wake {part}")
+  }
+
+  expect tab.count(css(".ghost")) == 0 and tab.count(css(".scene .other-log .lids")) == 1
+  cross(tab)
+  wait(5s)
+  expect offers(tab) == [] and tab.is_visible("Together")
+  expect parts_drawn(tab, figure: ".scene .other-log") == [1, 0, 0, 0, 0, 0]
+
+  ghosts = List.filled_by(tab.count(css(".ghost")), n => ".ghost:nth-child({n + 1}) .figure")
+  expect ghosts.map(ghost => place_of(tab, selector: ghost).x)
+    == [-495.0, -330.0, -165.0, 0.0, 165.0, 330.0, 495.0]
+  expect ghosts.map(ghost => parts_drawn(tab, figure: ghost)) == [
+    [0, 0, 0, 0, 0, 0],
+    [0, 0, 1, 0, 0, 0],
+    [0, 0, 2, 0, 0, 0],
+    [1, 0, 2, 0, 0, 0],
+    [1, 0, 2, 1, 0, 0],
+    [1, 0, 2, 1, 1, 0],
+    [1, 0, 2, 1, 1, 1],
+  ]
+
+  expect tab.texts(css("li strong"))
+    == ["Rolling", "Hopping", "Stumbling", "Lurching", "Tottering", "Toddling", "Walking"]
+  expect tab.texts(css(".place")) == [
+    "The Wrack Line", "Marram Rise", "The Two Sisters", "The Knuckles", "The Whaleback",
+    "Starfish Sound", "The Long Wade",
+  ]
+
+  // The log may arrive part of the way through a tumble, which the sunlight then finishes.
+  counts = tab.texts(css(".tumbles"))
+  expect counts.size == 7 and counts[6] == "0 tumbles"
+  for n, drawn in turns_drawn {
+    counted = counts[n].cut(' ').0.to_float() else panic("it should begin with a number")
+    expect drawn - 1.0 <= counted <= drawn
+  }
+
+  tab.click("Go to checkpoint 6, where a head woke")
+  expect tab.count(css(".ghost")) == 0
+  tab.click("Go to the other log")
+  expect tab.count(css(".ghost")) == 7
+}
