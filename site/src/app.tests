@@ -1,5 +1,5 @@
 import test_tabs { becomes_true, css, wait }
-import ./player { numbers_in, open_game, place_of }
+import ./player { cross, numbers_in, open_game, parts_drawn, place_of, resume }
 
 with test_tabs
 
@@ -67,4 +67,39 @@ test "rolling the wrong way gets a hint" {
   wait(500ms)
   expect tab.texts(css("h1")) == []
   expect becomes_true(5s, () => tab.is_visible("The other log is off to the right."))
+}
+
+test "a reload keeps an open choice, a part that woke, a step back, and a fresh start" {
+  tab = open_game()
+  cross(tab)
+  tab.reload()
+  tab.click("Wake a neck")
+  tab.reload()
+  expect parts_drawn(tab) == [0, 0, 0, 0, 1, 0] and tab.is_visible("Shrimp Shallows")
+
+  tab.click("Go to checkpoint 1, where a neck woke")
+  tab.reload()
+  expect tab.has_text("Wake a neck", "Your choice")
+
+  tab.click("Start over")
+  tab.click("Wash ashore again")
+  tab.reload()
+  expect tab.is_disabled("Still ahead: checkpoint 1")
+}
+
+test "two tabs at one checkpoint each wake their own part, and the later is saved" {
+  first = resume([], has_arrived: true)
+  second = open_game()
+  first.click("Wake an arm")
+  second.click("Wake a leg")
+  expect parts_drawn(first) == [1, 0, 0, 0, 0, 0] and parts_drawn(second) == [0, 0, 1, 0, 0, 0]
+  first.reload()
+  expect parts_drawn(first) == [0, 0, 1, 0, 0, 0]
+}
+
+test "a save that can't be read gives a new journey" {
+  tab = open_game()
+  tab.store(:local, "journey", `{"parts":["wing"]}`)
+  tab.reload()
+  expect tab.is_visible("Driftwood Learns to Walk")
 }

@@ -1,13 +1,17 @@
 // The state of the game, and the loop that moves it.
+import storage
 import ./attempt { Attempt }
 import ./body { Part }
 import ./controls
 import ./journey { Journey }
 import ./pose { Pose }
 import ./procession { Procession }
+import ./saved { Saved }
 import ./vector { Vector, easing }
 
-pub var journey = Journey()
+live slot = storage.slot("journey", Saved {})
+
+pub var journey = @slot.value.restore()
 pub var attempt = Attempt(@journey.body())
 pub var procession = Procession([])
 
@@ -26,6 +30,7 @@ const look_ahead = 110.0
 pub const meeting_gap = 150.0
 
 task animate {
+  cut_to_journey()
   var last_frame = await Window.next_frame()
   loop {
     now = await Window.next_frame()
@@ -54,6 +59,7 @@ fn travel(seconds: F64) {
   if not @attempt.has_crossed(@ground) { return }
 
   @journey.arrive(@attempt.creature.tumbles)
+  save()
   open_checkpoint()
 }
 
@@ -75,6 +81,7 @@ pub fn wake(part: Part) {
   crossed = @ground.length
   if not @journey.wake(part) { return }
 
+  save()
   @camera.x -= crossed
   retry()
 }
@@ -88,13 +95,19 @@ pub fn retry() {
 }
 
 pub fn return_to(checkpoint: Int) {
-  if @journey.return_to(checkpoint) { cut_to_journey() }
+  if not @journey.return_to(checkpoint) { return }
+
+  save()
+  cut_to_journey()
 }
 
 pub fn start_over() {
   @journey = Journey()
+  save()
   cut_to_journey()
 }
+
+fn save() { @slot.set(Saved.of(@journey)) }
 
 // Puts the log and the camera wherever the journey now is.
 fn cut_to_journey() {

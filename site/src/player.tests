@@ -1,5 +1,8 @@
 // What the page's tests do to play it, and to read it back.
+import json
 import test_tabs { BrowserTab, becomes_true, css, open_tab, wait }
+import ./body { Part }
+import ./saved { Saved }
 import ./vector { Vector }
 
 // Ten frames a second is the slowest at which the game keeps up with the clock.
@@ -42,3 +45,14 @@ pub fn parts_drawn(tab: BrowserTab, figure: Str = ".player") -> List<Int> {
 }
 
 pub fn offers(tab: BrowserTab) -> List<Text> { tab.texts(css(".offer strong")) }
+
+// Opens a saved game that has just woken the last of these parts, or has crossed the stretch after.
+pub fn resume(parts: [Part], has_arrived: Bool = false) -> BrowserTab {
+  crossed = if has_arrived { parts.size + 1 } else { parts.size }
+  saved = Saved { parts, tumbles: List.filled(crossed, Size(3)), at: parts.size, has_arrived }
+  tab = open_game()
+  tab.store(:local, "journey", json.encode(saved))
+  tab.reload()
+  tab.set_frame_rate(10)
+  tab
+}
