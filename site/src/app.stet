@@ -3,6 +3,7 @@ import widgets/dialog
 import widgets/tooltips
 import ./controls
 import ./game
+import ./sound
 import ./views/caption { Caption }
 import ./views/choice { Choice }
 import ./views/ending { Ending }
@@ -16,6 +17,7 @@ view Page() {
     class="light hour-{game.journey.at}"
     class.dusk={game.journey.phase() == :ended}
     tabindex="-1"
+    on.pointerdown={sound.unlock()}
     on.keydown={press(event)}
     on.keyup={controls.release(event.code)}
   >
@@ -37,6 +39,7 @@ view Page() {
 }
 
 fn press(event: KeyEvent) {
+  sound.unlock()
   toolbar.press(event)
 
   // A click on the scenery takes the focus from the cards, but Enter should still wake the part.

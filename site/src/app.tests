@@ -103,3 +103,19 @@ test "a save that can't be read gives a new journey" {
   tab.reload()
   expect tab.is_visible("Driftwood Learns to Walk")
 }
+
+test "a rolling log kicks up sand" {
+  tab = open_game()
+  expect tab.count(css(".puff")) == 0
+  tab.key_down("right")
+  wait(2s)
+  expect tab.count(css(".puff.of-sand")) > 0
+}
+
+test "muting lasts through a reload" {
+  tab = open_game()
+  expect tab.attribute("Mute", "aria-pressed") == "false"
+  tab.press("m")
+  tab.reload()
+  expect tab.attribute("Mute", "aria-pressed") == "true"
+}

@@ -4,15 +4,18 @@ import ./attempt { Attempt }
 import ./body { Part }
 import ./controls
 import ./journey { Journey }
+import ./knocks { Knocks }
 import ./pose { Pose }
 import ./procession { Procession }
 import ./saved { Saved }
+import ./sound
 import ./vector { Vector, easing }
 
 live slot = storage.slot("journey", Saved {})
 
 pub var journey = @slot.value.restore()
 pub var attempt = Attempt(@journey.body())
+pub var knocks = Knocks()
 pub var procession = Procession([])
 
 // At a checkpoint, this is the part that the player is thinking of waking.
@@ -56,10 +59,12 @@ fn advance(seconds: F64) {
 
 fn travel(seconds: F64) {
   @attempt.advance(@ground, controls.push, seconds)
+  for knock in @knocks.listen(@pose, @ground) { sound.knock(knock) }
   if not @attempt.has_crossed(@ground) { return }
 
   @journey.arrive(@attempt.creature.tumbles)
   save()
+  if @journey.phase() == :ended { sound.chime(@journey.body().size()) }
   open_checkpoint()
 }
 
@@ -82,15 +87,19 @@ pub fn wake(part: Part) {
   if not @journey.wake(part) { return }
 
   save()
+  sound.chime(@journey.body().size())
   @camera.x -= crossed
   retry()
 }
 
 // Puts the log at the start of the stretch that it's on.
 pub fn retry() {
-  if @journey.has_arrived { return }
+  if not @journey.has_arrived { place_log(0.0) }
+}
 
-  @attempt = Attempt(@journey.body())
+fn place_log(x: F64) {
+  @attempt = Attempt(@journey.body(), x: x)
+  @knocks = Knocks()
   @eyed = none
 }
 
@@ -111,8 +120,7 @@ fn save() { @slot.set(Saved.of(@journey)) }
 
 // Puts the log and the camera wherever the journey now is.
 fn cut_to_journey() {
-  @attempt = Attempt(@journey.body(), x: if @journey.has_arrived { @ground.length } else { 0.0 })
-  @eyed = none
+  place_log(if @journey.has_arrived { @ground.length } else { 0.0 })
   @camera = camera_target()
   if @journey.has_arrived { open_checkpoint() }
 }

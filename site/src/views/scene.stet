@@ -6,6 +6,7 @@ import ../vector { Vector }
 import ./backdrop { Backdrop }
 import ./ending { Ghosts, OtherLog }
 import ./figure { Figure }
+import ./puffs { Puff }
 import ./sunlight
 import ./svg
 import ./terrain { Terrain }
@@ -67,6 +68,7 @@ view Beach() {
   <g class="player" class.washing-up={not game.journey.has_reached(0)}>
     <Figure pose={game.pose} newest={@newest}/>
   </g>
+  for knock in game.knocks.recent { <Puff knock={knock}/> }
   if @at > 0 {
     behind = game.journey.stages[@at - 1].stretch.ground
     <g transform="translate({-behind.length} 0)">

@@ -4,10 +4,12 @@ import widgets/dialog
 import widgets/shortcuts
 import ../controls
 import ../game
+import ../sound
 
 table Command | label: Str           | keys: Str {
   retry       | "Retry this stretch" | "r"
   start_over  | "Start over"         | "n"
+  mute        | "Mute"               | "m"
 }
 
 var listener = shortcuts.Listener()
@@ -21,6 +23,7 @@ fn run(command: Command) {
   match command {
     :retry => game.retry()
     :start_over => ask_to_start_over()
+    :mute => sound.toggle()
   }
 }
 
@@ -40,6 +43,9 @@ pub view Toolbar() {
       <Icon name={icons.rotate_ccw}/>
     </Tool>
     <Tool command={:start_over}><Icon name={icons.sunrise}/></Tool>
+    <Tool command={:mute} aria-pressed={sound.is_muted}>
+      <Icon name={if sound.is_muted { icons.volume_x } else { icons.volume_2 }}/>
+    </Tool>
   </div>
 }
 
