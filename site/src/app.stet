@@ -18,6 +18,7 @@ view Page() {
     class.dusk={game.journey.phase() == :ended}
     tabindex="-1"
     on.pointerdown={sound.unlock()}
+    on.pointerup={sound.unlock()}
     on.keydown={press(event)}
     on.keyup={controls.release(event.code)}
   >

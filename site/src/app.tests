@@ -1,4 +1,4 @@
-import test_tabs { becomes_true, css, wait }
+import test_tabs { becomes_true, css, open_tab, wait }
 import ./player { cross, numbers_in, open_game, parts_drawn, place_of, resume }
 
 with test_tabs
@@ -113,9 +113,26 @@ test "a rolling log kicks up sand" {
 }
 
 test "muting lasts through a reload" {
-  tab = open_game()
+  tab = open_tab("/")
   expect tab.attribute("Mute", "aria-pressed") == "false"
   tab.press("m")
   tab.reload()
   expect tab.attribute("Mute", "aria-pressed") == "true"
+}
+
+test "with the sound on, the body with the most limbs chimes and walks without an error" {
+  set_time_limit(120s)
+  tab = resume([:leg, :leg, :arm, :arm, :neck], has_arrived: true)
+  tab.click("Mute")
+  tab.click("Wake a head")
+  tab.key_down("right")
+  wait(6s)
+  expect place_of(tab).x > 600.0 and tab.browser_messages() == []
+}
+
+test "random clicks, keys and reloads break nothing" {
+  set_time_limit(120s)
+  tab = resume([:leg, :arm], has_arrived: true)
+  tab.run_random_steps(40)
+  expect tab.count(css(".player .figure")) == 1
 }

@@ -5,9 +5,11 @@ import ./body { Part }
 import ./saved { Saved }
 import ./vector { Vector }
 
-// Ten frames a second is the slowest at which the game keeps up with the clock.
+// Ten frames a second is the slowest at which the game keeps up with the clock. It's muted, since
+// sound would move a test from the simulated browser to Chromium, which is slower.
 pub fn open_game() -> BrowserTab {
   tab = open_tab("/")
+  tab.store(:local, "muted", "true")
   tab.set_frame_rate(10)
   tab
 }

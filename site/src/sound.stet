@@ -14,8 +14,12 @@ const scale = [196.0, 220.0, 293.66, 392.0, 329.63, 440.0, 587.33]
 pub fn toggle() { @muted.set(not @is_muted) }
 
 // A browser allows sound only after a key press or a tap, so this is called for each.
-pub fn unlock() {
+pub action unlock() {
+  restart if running
+
+  if @is_muted { return }
   if @audio is none and window.supports("AudioContext") { @audio = AudioContext() }
+  if @audio is some(context) and context.state == :suspended { await context.resume() }
 }
 
 pub fn knock(knock: Knock) {

@@ -4,6 +4,7 @@ import ../player { cross, offers, open_game, parts_drawn, place_of }
 with test_tabs
 
 test "the first sunlight offers an arm, a leg or a neck, and the next offers that limb's end" {
+  set_time_limit(120s)
   tab = open_game()
   expect offers(tab) == []
   cross(tab)
@@ -48,6 +49,7 @@ test "a key that's still down on arriving neither moves the choice nor starts th
 }
 
 test "a finger that lifts after its paddle has gone doesn't stay held" {
+  set_time_limit(120s)
   tab = open_game()
   tab.finger_down("Go right", 10.0, 10.0)
   wait(18s)

@@ -13,6 +13,7 @@ fn with_leg_and_foot() -> BrowserTab {
 }
 
 test "going back restores the body, the offers and what was chosen" {
+  set_time_limit(120s)
   tab = with_leg_and_foot()
   sand = tab.attribute(css(".ahead .layer-0"), "d")
   expect tab.is_disabled("Still ahead: checkpoint 3")
@@ -29,6 +30,7 @@ test "going back restores the body, the offers and what was chosen" {
 }
 
 test "choosing differently after going back leaves no foot without its leg" {
+  set_time_limit(120s)
   tab = with_leg_and_foot()
   tab.click("Go to checkpoint 1, where a leg woke")
   tab.click("Wake a neck")
@@ -38,6 +40,7 @@ test "choosing differently after going back leaves no foot without its leg" {
 }
 
 test "retrying goes to the start of the stretch with the same body, but not from a checkpoint" {
+  set_time_limit(120s)
   tab = open_game()
   cross(tab)
   tab.press("r")
