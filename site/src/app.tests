@@ -136,3 +136,28 @@ test "random clicks, keys and reloads break nothing" {
   tab.run_random_steps(40)
   expect tab.count(css(".player .figure")) == 1
 }
+
+test "on a phone, five cards and the ending's list fit below the log" {
+  tab = resume([:leg, :arm, :neck, :hand, :foot, :head], has_arrived: true)
+  tab.resize(360, 740)
+  wait(2s)
+  expect not tab.bounding_box(css(".ending")).overlaps(tab.bounding_box(css(".player")))
+
+  tab.click("Go to checkpoint 4, where a hand woke")
+  wait(1s)
+  cards = tab.bounding_boxes(css(".offer"))
+  log = tab.bounding_box(css(".player"))
+  expect cards.size == 5
+  expect cards.all(
+    card => card.x >= 0.0 and card.x + card.width <= 360.0 and not card.overlaps(log)
+  )
+}
+
+test "leaving the window lets go of the keys" {
+  tab = open_game()
+  tab.key_down("right")
+  expect tab.count(css(".held")) == 1
+  tab.hide()
+  tab.show()
+  expect tab.count(css(".held")) == 0
+}

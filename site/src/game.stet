@@ -127,7 +127,7 @@ fn cut_to_journey() {
 
 // The camera follows the ground under the log, so that it doesn't bounce with every tumble.
 fn camera_target() -> Vector {
-  if @journey.phase() == :ended { return Vector(@ground.length + meeting_gap / 2.0, -70.0) }
+  if @journey.phase() == :ended { return Vector(@ground.length + meeting_gap / 2.0, -56.0) }
   if @journey.has_arrived { return Vector(@ground.length, 0.0) }
 
   x = @attempt.position().x

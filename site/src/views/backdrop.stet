@@ -87,7 +87,7 @@ view Shore() {
 
   <path class="shallows" transform="translate(0 -17)" d="{@edge} v 60 H 0 Z"/>
   <path class="foam" d="{@edge} v 40 H 0 Z"/>
-  <path class="wet-sand" transform="translate(0 4)" d="{@edge} h 2 v 1500 H 0 Z"/>
+  <path class="wet-sand" transform="translate(-2 4)" d="{@edge} h 4 v 1500 H 0 Z"/>
 }
 
 // The other log is in sight all the way, and a little nearer after each checkpoint.

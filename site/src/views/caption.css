@@ -6,3 +6,8 @@ p { margin-top: .35rem; color: var(--sky-text); font-size: clamp(.9rem, 2.2vh, 1
 @media (width < 930px) and (orientation: portrait) {
   .caption { top: 7rem }
 }
+
+/* In a short window, the ghosts walk where these words would be. */
+@media (height < 560px) {
+  :global(.dusk) p { display: none }
+}

@@ -12,8 +12,10 @@ live lines: Lines? = match game.journey.phase() {
 
 fn at_checkpoint() -> Lines {
   heading = "A patch of sunlight"
-  earlier = game.journey.choice_at(game.journey.at)
-    else return Lines { heading, detail: "It's warm enough to wake one part. Which will it be?" }
+  earlier = game.journey.choice_at(game.journey.at) else return Lines {
+    heading,
+    detail: "It's warm enough to wake one part. Pick a card, or use ← → and Enter.",
+  }
 
   name = words.part_name(game.journey.body().waking(earlier), earlier)
   Lines {
@@ -30,9 +32,15 @@ fn before_setting_off() -> Lines {
     }
   }
 
+  advice = if game.journey.at is 3 | 4 {
+    "Let go now and then to keep your balance."
+  } else {
+    "Hold → to go on."
+  }
+
   Lines {
     heading: game.journey.stretch().name,
-    detail: "{words.gait_name(game.journey.body())} now, with the same two keys. Hold → to go on.",
+    detail: "{words.gait_name(game.journey.body())} now, with the same two keys. {advice}",
   }
 }
 

@@ -26,7 +26,7 @@ strong { font: 600 1.1rem/1.25 var(--font-heading) }
 .dunes { background: #f7e2b0 }
 .rocks { background: #dcdee8 }
 .pools { background: #c3ebe8 }
-mark { position: absolute; top: -.7rem; padding: .05rem .6rem; border-radius: 1rem; background: var(--ink); color: var(--paper); font-size: .72rem }
+mark { position: absolute; top: -.7rem; padding: .05rem .6rem; border-radius: 1rem; background: var(--ink); color: var(--paper); font-size: .72rem; white-space: nowrap }
 
 @media (width < 700px) or (height < 620px) {
   .choice { padding: 0 .4rem .6rem }

@@ -19,7 +19,7 @@ pub view OtherLog(x: F64) {
 
 // The ghosts walk along the horizon, and are smaller in a narrow window so that more of them fit.
 pub view Ghosts(width: F64) {
-  <g transform="translate(0 {horizon}) scale({(width / 1300.0).clamp(0.42, 0.8)})">
+  <g transform="translate(0 {horizon}) scale({(width / 1400.0).clamp(0.42, 0.7)})">
     for n, ghost in game.procession.in_line() key n {
       <g class="ghost" opacity={0.88 * ghost.opacity}><Figure pose={ghost.pose}/></g>
     }

@@ -26,13 +26,16 @@ live extent = {
   pixels * max(500.0 / pixels.x, 620.0 / pixels.y)
 }
 
+// An upright phone needs more room below the log, for the cards and the ending's list.
+live share_above_sand = if @extent.y > @extent.x { 0.6 } else { 0.66 }
+
 live distance_behind =
   game.journey.stages[..game.journey.at].sum(stage => stage.stretch.ground.length)
 
 pub view Scene() {
   <svg
     class="scene"
-    viewBox="{-0.5 * @extent.x} {-0.66 * @extent.y} {@extent.x} {@extent.y}"
+    viewBox="{-0.5 * @extent.x} {-@share_above_sand * @extent.y} {@extent.x} {@extent.y}"
     role="img"
     aria-label="The beach"
   >
