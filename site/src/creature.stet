@@ -155,13 +155,14 @@ fn Creature.float(edit self, pad: Pad, wetness: F64) {
   @kick(underside, (drag + Vector(0.0, -pad.lift)) * (wetness * tick))
 }
 
-const damping = 12.0
-
 // The ground pushes back like a damped spring, and stops the pad from sliding if its grip can.
 fn Creature.press(edit self, pad: Pad, overlap: Overlap) {
   normal = overlap.normal
   contact = pad.offset - normal * pad.radius
   rising = (@velocity_at(contact) + pad.motion).dot(normal)
+
+  // A limp limb has little damping, or its kicks would knock a tumbling body onto its back again.
+  damping = min(0.16 * pad.stiffness, 12.0)
   support = max(pad.stiffness * overlap.depth - damping * rising, 0.0) * tick
   @kick(contact, (normal + @foothold(normal)) * support)
 

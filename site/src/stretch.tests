@@ -1,5 +1,5 @@
-import ./body { bodies_of_size, body_of }
-import ./creature { Creature, ticks_per_second }
+import ./body { Part, bodies_of_size, body_of }
+import ./creature { Creature, Push, ticks_per_second }
 import ./routes { way_for }
 import ./scout { Scout }
 
@@ -57,4 +57,38 @@ test "the same dune is lower for a body that hops on one leg than for one with t
   expect walker.ground.sites[1].height == 330.0
   expect hopper.ground.sites[1].height < 330.0
   expect not passes_trial(hopper.body, walker.ground)
+}
+
+type Presses = List<(Push, u8)> where it.size <= 30
+
+test "no run of keys buries the log or strands it" (wishes: List<Part>, presses: Presses) {
+  set_time_limit(120s)
+  var body = Body.bare(), way = Way.dunes
+  for part in wishes {
+    if body.size() == 6 or not body.can_wake(part) { continue }
+    body = body.waking(part)
+    way = way_for(part)
+  }
+
+  ground = Stretch.pick(body, way).ground
+  var creature = Creature(body)
+  expect reaches(edit creature, ground, ground.length / 2.0)
+  for (push, ticks) in presses {
+    for _ in 0..ticks { creature.step(ground, push) }
+    expect creature.position.y < ground.level(creature.position.x)
+  }
+
+  expect reaches(edit creature, ground, ground.length)
+}
+
+test "a one-legged log that rolls back down Marram Rise can climb it again" {
+  body = body_of([:leg])
+  ground = Stretch.pick(body, :dunes).ground
+  var creature = Creature(body)
+  expect reaches(edit creature, ground, ground.length / 2.0)
+  for (push, ticks) in [(Push.neither, 107), (Push.left, 178), (Push.neither, 245)] {
+    for _ in 0..ticks { creature.step(ground, push) }
+  }
+
+  expect reaches(edit creature, ground, ground.length)
 }
