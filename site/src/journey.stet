@@ -56,7 +56,17 @@ pub fn Journey.choice_at(self, checkpoint: Int) -> Part? {
 
 pub fn Journey.arrive(edit self, tumbles: Size) {
   claim @has_arrived and @at == old @at and @has_reached(@at)
-  claim @body() == old @body()
+
+  // Arriving changes no stretch or choice, and forgets no checkpoint.
+  claim @stages.size == old @stages.size
+  claim every n in 0..@stages.size {
+    identical(@stages[n].stretch, (old @stages)[n].stretch)
+      and @stages[n].woke == (old @stages)[n].woke
+  }
+
+  claim every n in 0..@stages.size {
+    if (old self).has_reached(n) { @has_reached(n) }
+  }
 
   @stages[@at].tumbles = tumbles
   @has_arrived = true
