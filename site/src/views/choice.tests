@@ -1,5 +1,5 @@
 import test_tabs { becomes_true, css, wait }
-import ../player { cross, offers, open_game, parts_drawn, place_of }
+import ../player { cross, offers, open_game, parts_drawn, place_of, resume }
 
 with test_tabs
 
@@ -57,4 +57,15 @@ test "a finger that lifts after its paddle has gone doesn't stay held" {
   tab.tap("Wake a leg")
   wait(1s)
   expect tab.count(css(".held")) == 0 and place_of(tab).x == 0.0
+}
+
+test "each card pictures the body that it would make" {
+  tab = resume([:leg], has_arrived: true)
+  expect [1, 2, 3, 4].map(n => parts_drawn(tab, figure: ".offer:nth-child({n})"))
+    == [[1, 0, 1, 0, 0, 0], [0, 0, 2, 0, 0, 0], [0, 0, 1, 1, 0, 0], [0, 0, 1, 0, 1, 0]]
+}
+
+test "the sunlight is drawn where the choice is made" {
+  tab = resume([], has_arrived: true)
+  expect place_of(tab, selector: ".shaft").x == 1896.0 and place_of(tab).x == 1896.0
 }
