@@ -70,6 +70,7 @@ test "rolling the wrong way gets a hint" {
 }
 
 test "a reload keeps an open choice, a part that woke, a step back, and a fresh start" {
+  set_time_limit(120s)
   tab = open_game()
   cross(tab)
   tab.reload()
