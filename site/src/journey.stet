@@ -24,12 +24,18 @@ pub type Journey {
   claim 0 <= @at < @stages.size <= grown_size + 1
   claim every n in 0..@stages.size { @stages[n].body().size() == n }
   // Each body is the one before it, with just the part that was chosen in between.
+  claim @stages[0].woke is none
   claim every n in 1..@stages.size { @stages[n].follows(@stages[n - 1]) }
+  // No checkpoint is skipped. Only the last stage can be uncrossed, so all behind the log are
+  // reached, and so is the one that it's standing at.
+  claim every n in 0..@stages.size - 1 { @stages[n].tumbles is not none }
+  claim if @has_arrived { @stages[@at].tumbles is not none }
 
 pub type Phase = traveling | choosing | ended
 
 pub fn Journey.new() -> Journey {
   claim result.phase() == :traveling and result.body() == Body.bare()
+  claim result.stages.size == 1 and not result.has_reached(0)
 
   Journey { stages: [Stage { stretch: Stretch.pick(Body.bare(), :dunes) }] }
 }
@@ -57,16 +63,13 @@ pub fn Journey.choice_at(self, checkpoint: Int) -> Part? {
 pub fn Journey.arrive(edit self, tumbles: Size) {
   claim @has_arrived and @at == old @at and @has_reached(@at)
 
-  // Arriving changes no stretch or choice, and forgets no checkpoint.
+  // This stage gets its tumbles, and nothing else changes in any stage.
   claim @stages.size == old @stages.size
-  claim every n in 0..@stages.size {
-    identical(@stages[n].stretch, (old @stages)[n].stretch)
-      and @stages[n].woke == (old @stages)[n].woke
-  }
+  claim identical(@stages[@at], Stage { ..(old @stages)[@at], tumbles })
+  claim every n in 0..@stages.size { n == @at or identical(@stages[n], (old @stages)[n]) }
 
-  claim every n in 0..@stages.size {
-    if (old self).has_reached(n) { @has_reached(n) }
-  }
+  // No other checkpoint is reached or forgotten.
+  claim every n: Int { @has_reached(n) == (n == @at or (old self).has_reached(n)) }
 
   @stages[@at].tumbles = tumbles
   @has_arrived = true
@@ -86,6 +89,12 @@ pub fn Journey.wake(edit self, part: Part) -> Bool {
   // The stages so far are never touched, and choosing as before keeps the later ones too.
   claim every n in 0..=old @at { identical(@stages[n], (old @stages)[n]) }
   claim if old @choice_at(@at) == part { identical(@stages, old @stages) }
+
+  // Choosing differently leaves no later checkpoint or choice to go to.
+  claim if result and old @choice_at(@at) != part {
+    @stages.size == @at + 1
+      and every n in @at..=grown_size { not @has_reached(n) and @choice_at(n) is none }
+  }
 
   if @phase() != :choosing or not @body().can_wake(part) { return false }
   if @choice_at(@at) != part {
@@ -110,6 +119,7 @@ pub fn Journey.return_to(edit self, checkpoint: Int) -> Bool {
   }
 
   claim if result and checkpoint < grown_size { @phase() == :choosing }
+  claim if result and checkpoint == grown_size { @phase() == :ended }
   claim identical(@stages, old @stages)
 
   if not @has_reached(checkpoint) { return false }

@@ -55,3 +55,10 @@ test "the seventh stretch ends the journey" {
   expect journey.phase() == :ended and not journey.wake(:arm)
   expect journey.ghosts().map(ghost => ghost.size()) == [0, 1, 2, 3, 4, 5, 6]
 }
+
+test "crossing an earlier stretch again changes only its own tumbles" {
+  var journey = journey_through([:leg, :foot, :arm])
+  expect journey.return_to(0) and journey.wake(:leg)
+  journey.arrive(99)
+  expect journey.stages.map(stage => stage.tumbles) == [12, 99, 8, none]
+}
