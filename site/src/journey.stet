@@ -14,6 +14,11 @@ spec fn Stage.follows(self, earlier: Stage) -> Bool {
   @woke is some(part) and @body().grew_from(earlier.body(), part)
 }
 
+spec fn Stage.is_on_its_way(self) -> Bool {
+  way = if @woke is some(part) { way_for(part) } else { :dunes }
+  identical(@stretch, Stretch.pick(@body(), way))
+}
+
 // Checkpoint n is at the end of stage n, and the other log is at the end of the last stage. After
 // going back, `stages` still has the later ones, until a different choice replaces them.
 pub type Journey {
@@ -26,10 +31,14 @@ pub type Journey {
   // Each body is the one before it, with just the part that was chosen in between.
   claim @stages[0].woke is none
   claim every n in 1..@stages.size { @stages[n].follows(@stages[n - 1]) }
+  // The choices alone decide the terrain.
+  claim every n in 0..@stages.size { @stages[n].is_on_its_way() }
   // No checkpoint is skipped. Only the last stage can be uncrossed, so all behind the log are
   // reached, and so is the one that it's standing at.
   claim every n in 0..@stages.size - 1 { @stages[n].tumbles is not none }
   claim if @has_arrived { @stages[@at].tumbles is not none }
+  // There's no checkpoint before the first stretch, so there's no way back onto it.
+  claim if @at == 0 and not @has_arrived { @stages[0].tumbles is none }
 
 pub type Phase = traveling | choosing | ended
 

@@ -2,7 +2,9 @@
 // rules again, so a damaged save can't make a body or a stretch that the rules wouldn't.
 import json { Json }
 import ./body { Part }
-import ./journey { Journey }
+import ./journey { Journey, Stage }
+
+part proofs/saved
 
 pub data Saved {
   parts: List<Part> = [],
@@ -13,7 +15,23 @@ pub data Saved {
 
 pub Saved is Json
 
+// Whether this has that journey's choices and tumbles, and no others.
+spec fn Saved.has_stages_of(self, journey: Journey) -> Bool {
+  @parts.size == journey.stages.size - 1
+    and @tumbles.size <= journey.stages.size
+    and (every n in 0..@parts.size { journey.stages[n + 1].woke == @parts[n] })
+    and every n in 0..journey.stages.size { journey.stages[n].tumbles == @tumbles.get(n) }
+}
+
+spec fn Saved.describes(self, journey: Journey) -> Bool {
+  @has_stages_of(journey) and @at == journey.at and @has_arrived == journey.has_arrived
+}
+
 pub fn Saved.of(journey: Journey) -> Saved {
+  claim result.describes(journey)
+
+  proof parts_line_up(journey.stages)
+  proof tumbles_line_up(journey.stages)
   Saved {
     parts: journey.stages.filter_map(stage => stage.woke),
     tumbles: journey.stages.filter_map(stage => stage.tumbles),
@@ -24,12 +42,11 @@ pub fn Saved.of(journey: Journey) -> Saved {
 
 // This goes as far as the rules allow, and drops the rest.
 pub fn Saved.restore(self) -> Journey {
-  var journey = Journey()
-  for n, tumbles in @tumbles {
-    journey.arrive(tumbles)
-    if not journey.wake(@parts.get(n) else break) { break }
+  claim every original: Journey {
+    if @describes(original) { @describes(result) }
   }
 
+  var journey = @replay()
   if @has_arrived {
     _ = journey.return_to(@at)
   } else if journey.choice_at(@at - 1) is some(part) {
@@ -37,4 +54,35 @@ pub fn Saved.restore(self) -> Journey {
   }
 
   journey
+}
+
+fn Saved.replay(self) -> Journey {
+  claim result.at == result.stages.size - 1
+  claim every original: Journey {
+    if @has_stages_of(original) { @has_stages_of(result) }
+  }
+
+  var journey = Journey()
+  for n, tumbles in @tumbles {
+    invariant journey.at == n and journey.stages.size == n + 1 and not journey.has_arrived
+    invariant journey.stages[n].tumbles is none and n <= @parts.size
+    invariant every k in 0..n { journey.stages[k + 1].woke == @parts[k] }
+    invariant every k in 0..n { journey.stages[k].tumbles == @tumbles[k] }
+    invariant every original: Journey {
+      if @has_stages_of(original) { journey.body() == original.stages[n].body() }
+    }
+
+    journey.arrive(tumbles)
+    if not journey.wake(@parts.get(n) else break) { break }
+  }
+
+  journey
+}
+
+pub proof fn a_journey_comes_back_as_it_was_saved(journey: Journey) {
+  claim if Saved.of(journey).restore() returns restored { identical(restored, journey) }
+
+  if Saved.of(journey).restore() returns restored {
+    a_save_describes_one_journey(Saved.of(journey), restored, journey)
+  }
 }

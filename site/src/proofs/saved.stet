@@ -1,0 +1,46 @@
+// The lemmas behind saving. A save's lists line up with the stages, and determine them.
+part of saved
+
+proof fn parts_line_up(stages: [Stage]) {
+  require stages.size > 0
+  require every n in 0..stages.size { (stages[n].woke is none) == (n == 0) }
+
+  spec parts = stages.filter_map(stage => stage.woke)
+  claim parts.size == stages.size - 1
+  claim every n in 0..parts.size { stages[n + 1].woke == parts[n] }
+
+  if stages.size > 1 { parts_line_up(stages[..stages.size - 1]) }
+}
+
+proof fn tumbles_line_up(stages: [Stage]) {
+  require every n in 0..stages.size - 1 { stages[n].tumbles is not none }
+
+  spec tumbles = stages.filter_map(stage => stage.tumbles)
+  claim tumbles.size <= stages.size
+  claim every n in 0..stages.size { stages[n].tumbles == tumbles.get(n) }
+
+  if stages.size > 0 { tumbles_line_up(stages[..stages.size - 1]) }
+}
+
+proof fn a_save_describes_one_journey(saved: Saved, one: Journey, other: Journey) {
+  require saved.describes(one) and saved.describes(other)
+  claim identical(one, other)
+
+  prove every n in 0..one.stages.size { identical(one.stages[n], other.stages[n]) } by {
+    stages_agree(saved, one, other, n)
+  }
+}
+
+proof fn stages_agree(saved: Saved, one: Journey, other: Journey, n: Int) {
+  require saved.describes(one) and saved.describes(other) and 0 <= n < one.stages.size
+  claim identical(one.stages[n], other.stages[n])
+
+  if n > 0 { stages_agree(saved, one, other, n - 1) }
+  prove if n > 0 { one.stages[n].woke == saved.parts[n - 1] }
+  prove one.stages[n].woke == other.stages[n].woke
+  prove every part: Part {
+    one.stages[n].body().count(part) == other.stages[n].body().count(part)
+  }
+
+  prove one.stages[n].body() == other.stages[n].body()
+}
