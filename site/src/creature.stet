@@ -2,7 +2,7 @@
 // Nothing here is random or reads a clock, so the same keys always give the same run.
 import math { tau }
 import ./body { Body }
-import ./gait { Gait, Limb }
+import ./gait { Gait, Limb, are_limbs_of }
 import ./ground { Ground, Overlap }
 import ./vector { Vector, blend, easing }
 
@@ -29,6 +29,7 @@ const righting_torque = 200_000.0
 const steadying_torque = 32_000.0
 
 pub type Creature {
+  pub readonly body: Body,
   pub readonly gait: Gait,
   pub readonly position: Vector,
   pub readonly velocity: Vector = Vector {},
@@ -41,11 +42,15 @@ pub type Creature {
   tilt_at_last_tumble: F64 = 0.0,
   pub readonly tumbles: Size = 0,
 }
+  // It moves with just the limbs that its body has.
+  claim are_limbs_of(@gait.limbs, @body)
 
 // The creature starts a little above level sand, where the sunlight holds it.
 pub fn Creature.new(body: Body, x: F64 = 0.0) -> Creature {
+  claim result.body == body
+
   height = if body.size() == 0 { trunk_radius } else { hover_height }
-  Creature { gait: Gait.of(body), position: Vector(x, -height) }
+  Creature { body, gait: Gait.of(body), position: Vector(x, -height) }
 }
 
 pub const hover_height = 118.0
@@ -64,6 +69,8 @@ data Pad {
 
 // Moves on by one tick.
 pub fn Creature.step(edit self, ground: Ground, push: Push) {
+  claim @body == old @body
+
   (last_stroke, last_effort) = (@stroke, @drive.abs())
   @drive = blend(@drive, push.sign, 9.0 * tick)
   @stroke += @drive * @gait.stroke_speed() * tick
@@ -89,6 +96,8 @@ pub fn Creature.is_straying(self) -> Bool { @position.x < -160.0 }
 
 // In a patch of sunlight the creature weighs nothing. It drifts upright, and idly tries its limbs.
 pub fn Creature.hover(edit self, x: F64, seconds: F64) {
+  claim @body == old @body
+
   share = easing(4.0, seconds)
   @position += (Vector(x, -hover_height) - @position) * share
   @velocity = Vector {}
@@ -99,7 +108,10 @@ pub fn Creature.hover(edit self, x: F64, seconds: F64) {
 
 // Takes on another body. Its stance may differ, so the tilt changes to keep the trunk where it is.
 pub fn Creature.reshape(edit self, body: Body) {
+  claim @body == body
+
   angle = @trunk_angle()
+  @body = body
   @gait = Gait.of(body)
   @tilt = angle - @gait.stance.pitch
 }

@@ -43,6 +43,18 @@ pub data Limb {
 // `poise` runs from 0, for a body that only tumbles, to 1, for one that keeps its balance.
 pub data Gait { stance: Stance, poise: F64, steady_seconds: F64, limbs: List<Limb> }
 
+// Whether these limbs have each part of the body that's awake, and no other.
+pub spec fn are_limbs_of(limbs: [Limb], body: Body) -> Bool {
+  tally(limbs, :arm) == (body.arms, body.hands)
+    and tally(limbs, :leg) == (body.legs, body.feet)
+    and tally(limbs, :neck) == (body.necks, body.heads)
+}
+
+// How many limbs are of this kind, and how many of those are whole.
+spec fn tally(limbs: [Limb], kind: LimbKind) -> (Int, Int) {
+  (limbs.count(it => it.kind == kind), limbs.count(it => it.kind == kind and it.is_whole))
+}
+
 // How long a body with this many parts can keep going before it tumbles.
 table steady_seconds(size: Int) -> F64 {
   0    => 0.0
@@ -55,6 +67,8 @@ table steady_seconds(size: Int) -> F64 {
 }
 
 pub fn Gait.of(body: Body) -> Gait {
+  claim are_limbs_of(result.limbs, body)
+
   poise = F64(body.size()) / F64(grown_size)
   var gait = Gait {
     stance: stance_of(body),
@@ -63,10 +77,24 @@ pub fn Gait.of(body: Body) -> Gait {
     limbs: [],
   }
 
-  for side in 0..body.necks { gait.grow(:neck, side, side < body.heads) }
-  for side in 0..body.legs { gait.grow(:leg, side, side < body.feet) }
-  for side in 0..body.arms { gait.grow(:arm, side, side < body.hands) }
+  gait.grow_all(:neck, body.necks, body.heads)
+  gait.grow_all(:leg, body.legs, body.feet)
+  gait.grow_all(:arm, body.arms, body.hands)
   gait
+}
+
+fn Gait.grow_all(edit self, kind: LimbKind, count: Int, whole: Int) {
+  proved require tally(@limbs, kind) == (0, 0) and 0 <= whole <= count
+  claim tally(@limbs, kind) == (count, whole)
+  claim every other: LimbKind {
+    other == kind or tally(@limbs, other) == tally(old @limbs, other)
+  }
+
+  for side in 0..count {
+    invariant tally(@limbs, kind) == (side, min(side, whole))
+
+    @grow(kind, side, side < whole)
+  }
 }
 
 fn Gait.grow(edit self, kind: LimbKind, side: Int, is_whole: Bool) {

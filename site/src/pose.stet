@@ -1,7 +1,7 @@
 // Where to draw each joint of a creature. The physics only knows the ends of its limbs.
 import ./body { Body }
 import ./creature { Creature }
-import ./gait { Limb, LimbKind }
+import ./gait { Limb, LimbKind, are_limbs_of }
 import ./ground { Ground }
 import ./vector { Vector }
 
@@ -9,7 +9,11 @@ import ./vector { Vector }
 pub data Pose { position: Vector, tilt: F64, pitch: F64, limbs: List<PosedLimb> }
 pub data PosedLimb { limb: Limb, root: Vector, joint: Vector, tip: Vector }
 
+pub spec fn Pose.shows(self, body: Body) -> Bool { are_limbs_of(@limbs.map(it => it.limb), body) }
+
 pub fn Pose.of(creature: Creature, ground: Ground) -> Pose {
+  claim result.shows(creature.body)
+
   Pose {
     position: creature.position,
     tilt: creature.tilt,
@@ -20,6 +24,8 @@ pub fn Pose.of(creature: Creature, ground: Ground) -> Pose {
 
 // The body at rest, with the middle of its trunk at the origin.
 pub fn Pose.portrait(body: Body) -> Pose {
+  claim result.shows(body)
+
   Pose { ..Pose.of(Creature(body), Ground([])), position: Vector {} }
 }
 
@@ -32,6 +38,8 @@ table socket(kind: LimbKind) -> Vector {
 
 // In the physics a loaded limb sinks into the ground like a spring, which is drawn as a bend.
 fn pose_limb(creature: Creature, limb: Limb, ground: Ground) -> PosedLimb {
+  claim identical(result.limb, limb)
+
   var tip = creature.tip_of(limb)
   center = creature.position + tip.turned(creature.tilt)
   if ground.overlap(center, limb.tip_radius()) is some(overlap) {

@@ -18,11 +18,17 @@ pub type Procession {
 
 pub data Ghost { pose: Pose, opacity: F64 }
 
+pub spec fn Procession.bodies(self) -> [Body] { @ghosts.map(ghost => ghost.body) }
+
 pub fn Procession.new(bodies: [Body]) -> Procession {
+  claim result.bodies() == bodies
+
   Procession { ghosts: bodies.map(body => Creature(body)) }
 }
 
 pub fn Procession.advance(edit self, seconds: F64) {
+  claim @bodies() == old @bodies()
+
   @seconds += seconds
   for _ in 0..@ticker.ticks_in(seconds) {
     for edit ghost in @ghosts { ghost.step(level_sand, :right) }
@@ -37,6 +43,9 @@ pub fn Procession.other_log_pose(self) -> Pose { Pose.of(@other_log, level_sand)
 // The physics gives each ghost its pose, but they keep one pace, so that none overtakes. They fade
 // out at the right and come round again, with a gap between the newest body and the bare log.
 pub fn Procession.in_line(self) -> List<Ghost> {
+  claim result.size == @bodies().size
+  claim every n in 0..result.size { result[n].pose.shows(@bodies()[n]) }
+
   lap = spacing * F64(@ghosts.size + 1)
   List.filled_by(@ghosts.size, n => {
     along = (spacing * F64(n + 1) + pace * max(@seconds - line_up_seconds, 0.0)) % lap
