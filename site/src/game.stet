@@ -1,31 +1,29 @@
 // The state of the game, and the loop that moves it.
 import storage
-import ./attempt { Attempt }
 import ./body { Part }
 import ./controls
 import ./journey { Journey }
 import ./knocks { Knocks }
-import ./pose { Pose }
-import ./procession { Procession }
+import ./play { Play }
 import ./saved { Saved }
 import ./sound
 import ./vector { Vector, easing }
 
 live slot = storage.slot("journey", Saved {})
 
-pub var journey = @slot.value.restore()
-pub var attempt = Attempt(@journey.body())
+var play = Play(@slot.value.restore())
 pub var knocks = Knocks()
-pub var procession = Procession([])
-
-// At a checkpoint, this is the part that the player is thinking of waking.
-pub var eyed: Part? = none
 
 // The place that the picture is centered on, measured from the start of this stretch.
 pub var camera = Vector(look_ahead, 0.0)
 
+// Views read the play through these, so that one that shows the journey isn't drawn every frame.
+pub live journey = @play.journey
+pub live attempt = @play.attempt
+pub live procession = @play.procession
+pub live eyed = @play.eyed
 pub live ground = @journey.stretch().ground
-pub live pose = Pose { ..Pose.of(@attempt.creature, @ground), position: @attempt.position() }
+pub live pose = @play.pose()
 
 const look_ahead = 110.0
 
@@ -33,7 +31,7 @@ const look_ahead = 110.0
 pub const meeting_gap = 150.0
 
 task animate {
-  cut_to_journey()
+  @camera = camera_target()
   var last_frame = await Window.next_frame()
   loop {
     now = await Window.next_frame()
@@ -45,85 +43,61 @@ task animate {
 }
 
 fn advance(seconds: F64) {
-  match @journey.phase() {
-    :traveling => travel(seconds)
-    :choosing => @attempt.creature.hover(@ground.length, seconds)
-    :ended => {
-      @attempt.settle(@ground, seconds)
-      @procession.advance(seconds)
-    }
-  }
-
+  @play.advance(controls.push, seconds)
+  if @journey.phase() == :traveling { follow_log() }
   @camera += (camera_target() - @camera) * easing(3.5, seconds)
 }
 
-fn travel(seconds: F64) {
-  @attempt.advance(@ground, controls.push, seconds)
+fn follow_log() {
   for knock in @knocks.listen(@pose, @ground) { sound.knock(knock) }
-  if not @attempt.has_crossed(@ground) { return }
+  if not @play.arrive() { return }
 
-  @journey.arrive(@attempt.creature.tumbles)
   save()
-  if @journey.phase() == :ended { sound.chime(@journey.body().size()) }
-  open_checkpoint()
-}
-
-fn open_checkpoint() {
   controls.release_all()
-  @procession = Procession(if @journey.phase() == :ended { @journey.ghosts() } else { [] })
-  if @journey.phase() == :choosing {
-    eye(@journey.choice_at(@journey.at) else @journey.body().choices()[0])
-  }
+  if @journey.phase() == :ended { sound.chime(@journey.body().size()) }
 }
 
-// Shows the part on the log, without waking it.
-pub fn eye(part: Part) {
-  @eyed = part
-  @attempt.creature.reshape(@journey.body().waking(part))
-}
+pub fn eye(part: Part) { @play.eye(part) }
 
 pub fn wake(part: Part) {
-  crossed = @ground.length
-  if not @journey.wake(part) { return }
+  var next = copy @journey
+  if not next.wake(part) { return }
 
-  save()
+  @camera.x -= @ground.length
+  go_on_with(next)
   sound.chime(@journey.body().size())
-  @camera.x -= crossed
-  retry()
 }
 
 // Puts the log at the start of the stretch that it's on.
 pub fn retry() {
-  if not @journey.has_arrived { place_log(0.0) }
-}
-
-fn place_log(x: F64) {
-  @attempt = Attempt(@journey.body(), x: x)
-  @knocks = Knocks()
-  @eyed = none
+  if not @journey.has_arrived { place_log(@journey) }
 }
 
 pub fn return_to(checkpoint: Int) {
-  if not @journey.return_to(checkpoint) { return }
+  var next = copy @journey
+  if not next.return_to(checkpoint) { return }
 
-  save()
-  cut_to_journey()
+  go_on_with(next)
+  controls.release_all()
+  @camera = camera_target()
 }
 
 pub fn start_over() {
-  @journey = Journey()
+  go_on_with(Journey())
+  @camera = camera_target()
+}
+
+fn go_on_with(next: Journey) {
+  place_log(next)
   save()
-  cut_to_journey()
+}
+
+fn place_log(along: Journey) {
+  @play = Play(along)
+  @knocks = Knocks()
 }
 
 fn save() { @slot.set(Saved.of(@journey)) }
-
-// Puts the log and the camera wherever the journey now is.
-fn cut_to_journey() {
-  place_log(if @journey.has_arrived { @ground.length } else { 0.0 })
-  @camera = camera_target()
-  if @journey.has_arrived { open_checkpoint() }
-}
 
 // The camera follows the ground under the log, so that it doesn't bounce with every tumble.
 fn camera_target() -> Vector {

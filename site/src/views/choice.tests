@@ -69,3 +69,21 @@ test "the sunlight is drawn where the choice is made" {
   tab = resume([], has_arrived: true)
   expect place_of(tab, selector: ".shaft").x == 1896.0 and place_of(tab).x == 1896.0
 }
+
+test "a part that was only looked at is gone after a reload, a step back or another's waking" {
+  set_time_limit(120s)
+  tab = resume([:leg], has_arrived: true)
+  tab.focus("Wake a neck")
+  expect parts_drawn(tab) == [0, 0, 1, 0, 1, 0]
+  tab.reload()
+  expect parts_drawn(tab) == [1, 0, 1, 0, 0, 0] and tab.is_focused("Wake an arm")
+
+  tab.focus("Wake a neck")
+  tab.click("Go to checkpoint 1, where a leg woke")
+  expect parts_drawn(tab) == [0, 0, 1, 0, 0, 0]
+
+  tab.click("Go to checkpoint 2")
+  tab.focus("Wake a neck")
+  tab.click("Wake a foot")
+  expect parts_drawn(tab) == [0, 0, 1, 1, 0, 0]
+}

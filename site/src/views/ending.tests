@@ -1,5 +1,5 @@
 import test_tabs { css, wait }
-import ../player { cross, numbers_in, offers, open_game, parts_drawn, place_of }
+import ../player { cross, numbers_in, offers, open_game, parts_drawn, place_of, resume }
 
 with test_tabs
 
@@ -53,4 +53,16 @@ test "a whole journey ends with a ghost of each body, in order" {
   expect tab.count(css(".ghost")) == 0
   tab.click("Go to the other log")
   expect tab.count(css(".ghost")) == 7
+}
+
+test "a body that was given up by going back has no ghost" {
+  set_time_limit(120s)
+  tab = resume([:leg, :leg, :arm, :foot, :neck, :hand], has_arrived: true)
+  expect parts_drawn(tab, figure: ".ghost:nth-child(7)") == [1, 1, 2, 1, 1, 0]
+
+  tab.click("Go to checkpoint 6, where a hand woke")
+  tab.click("Wake a head")
+  cross(tab)
+  expect tab.count(css(".ghost")) == 7
+  expect parts_drawn(tab, figure: ".ghost:nth-child(7)") == [1, 0, 2, 1, 1, 1]
 }

@@ -1,0 +1,115 @@
+// A journey, together with the creature and the ghosts that act it out. They're kept in one record
+// so that they can't disagree.
+import ./attempt { Attempt }
+import ./body { Part }
+import ./creature { Push }
+import ./journey { Journey }
+import ./pose { Pose }
+import ./procession { Procession }
+
+pub type Play {
+  pub readonly journey: Journey,
+  pub readonly attempt: Attempt,
+  pub readonly procession: Procession,
+  pub readonly eyed: Part?,  // The part that the player is thinking of waking.
+}
+  // The creature has the journey's body. Only while choosing does it try on one more part.
+  claim (@eyed is not none) == (@journey.phase() == :choosing)
+  claim match @eyed {
+    none => @attempt.creature.body == @journey.body()
+    some(part) => @attempt.creature.body.grew_from(@journey.body(), part)
+  }
+  // The ghosts are the journey's, and they only come at its end.
+  claim if @journey.phase() == :ended {
+    @procession.bodies() == @journey.ghosts()
+  } else {
+    @procession.bodies().is_empty()
+  }
+
+// Puts the log at the checkpoint that the journey has arrived at, or at the start of its stretch.
+pub fn Play.new(take journey: Journey) -> Play {
+  claim identical(result.journey, old journey)
+  claim if not result.journey.has_arrived {
+    identical(result.attempt, Attempt(result.journey.body()))
+  }
+
+  // After going back, the earlier choice is the one that's eyed.
+  claim if result.journey.phase() == :choosing
+      and result.journey.choice_at(result.journey.at) is some(part) {
+    result.eyed == part
+  }
+
+  x = if journey.has_arrived { journey.stretch().ground.length } else { 0.0 }
+  staged(journey, Attempt(journey.body(), x: x))
+}
+
+// Opens the choice or the ending, if that's where the journey is.
+fn staged(take journey: Journey, take attempt: Attempt) -> Play {
+  proved require attempt.creature.body == journey.body()
+
+  var eyed: Part? = none
+  if journey.phase() == :choosing {
+    part = journey.choice_at(journey.at) else journey.body().choices()[0]
+    attempt.creature.reshape(journey.body().waking(part))
+    eyed = part
+  }
+
+  procession = Procession(if journey.phase() == :ended { journey.ghosts() } else { [] })
+  Play { journey, attempt, procession, eyed }
+}
+
+pub fn Play.advance(edit self, push: Push, seconds: F64) {
+  claim identical(@journey, old @journey) and @eyed == old @eyed
+
+  ground = @journey.stretch().ground
+  match @journey.phase() {
+    :traveling => @attempt.advance(ground, push, seconds)
+    :choosing => @attempt.creature.hover(ground.length, seconds)
+    :ended => {
+      @attempt.settle(ground, seconds)
+      @procession.advance(seconds)
+    }
+  }
+}
+
+// Returns false unless the log has just got to the end of its stretch.
+pub fn Play.arrive(edit self) -> Bool {
+  claim result
+    == old (not @journey.has_arrived
+      and @attempt.creature.position.x >= @journey.stretch().ground.length)
+  claim if not result { identical(self, old self) }
+  claim if result {
+    @journey.has_arrived
+      and @journey.at == old @journey.at
+      and @journey.stages[@journey.at].tumbles == old @attempt.creature.tumbles
+  }
+
+  if @journey.has_arrived or not @attempt.has_crossed(@journey.stretch().ground) { return false }
+  var journey = @journey
+  journey.arrive(@attempt.creature.tumbles)
+  self = staged(journey, @attempt)
+  true
+}
+
+// Shows the part on the log, without waking it.
+pub fn Play.eye(edit self, part: Part) {
+  claim identical(@journey, old @journey)
+  claim if @journey.phase() == :choosing and @journey.body().can_wake(part) {
+    @eyed == part
+  } else {
+    identical(self, old self)
+  }
+
+  if @journey.phase() != :choosing or not @journey.body().can_wake(part) { return }
+  @eyed = part
+  @attempt.creature.reshape(@journey.body().waking(part))
+}
+
+pub fn Play.pose(self) -> Pose {
+  claim result.shows(@attempt.creature.body)
+
+  // Whichever cards were looked at, the log never travels with a part that hasn't woken.
+  claim if @journey.phase() != :choosing { result.shows(@journey.body()) }
+
+  Pose { ..Pose.of(@attempt.creature, @journey.stretch().ground), position: @attempt.position() }
+}
