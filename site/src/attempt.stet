@@ -34,9 +34,10 @@ pub fn Attempt.settle(edit self, ground: Ground, seconds: F64) {
   for _ in 0..@ticker.ticks_in(seconds) { @creature.step(ground, :neither) }
 }
 
+// Progress counts afresh from wherever the player backs up to, so a slow climb isn't being stuck.
 fn Attempt.note_progress(edit self, push: Push) {
   if push == :right { @seconds_stuck += tick }
-  if @creature.position.x > @farthest + 10.0 {
+  if push == :left or @creature.position.x > @farthest + 10.0 {
     @farthest = @creature.position.x
     @seconds_stuck = 0.0
   }
@@ -44,7 +45,7 @@ fn Attempt.note_progress(edit self, push: Push) {
 
 pub fn Attempt.has_crossed(self, ground: Ground) -> Bool { @creature.position.x >= ground.length }
 
-// Someone who has wandered a long way back isn't stuck while they make up the ground.
+// Someone who has slid a long way back isn't stuck while they make up the ground.
 pub fn Attempt.is_stuck(self) -> Bool {
   @seconds_stuck > 3.0 and @creature.position.x > @farthest - 250.0
 }

@@ -22,3 +22,19 @@ test "pushing at a cliff is being stuck, and standing still isn't" {
   attempt.advance(cliff, :right, 10.0)
   expect attempt.is_stuck()
 }
+
+test "after backing up, a player isn't stuck while they make up the ground" {
+  cliff = Ground([Feature { landform: :boulder, width: 200.0, height: 3000.0 }])
+  var attempt = Attempt(Body.bare())
+  attempt.advance(cliff, :right, 10.0)
+  expect attempt.is_stuck()
+
+  attempt.advance(cliff, :left, 1.0)
+  for _ in 0..30 {
+    attempt.advance(cliff, :right, 0.1)
+    expect not attempt.is_stuck()
+  }
+
+  attempt.advance(cliff, :right, 10.0)
+  expect attempt.is_stuck()
+}

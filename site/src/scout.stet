@@ -15,7 +15,11 @@ pub fn Scout.new() -> Scout { Scout {} }
 // Call this once a tick, with how far the creature has got.
 pub fn Scout.push(edit self, x: F64) -> Push {
   @ticks_stuck = (@ticks_stuck + 1) % (patience + run_up)
-  if x > @farthest + 10.0 {
+
+  // Progress counts afresh after a run-up. Otherwise a scout that slid a long way down would back
+  // up again and again, before it had made up the ground.
+  has_backed_up = @ticks_stuck == 0
+  if has_backed_up or x > @farthest + 10.0 {
     @farthest = x
     @ticks_stuck = 0
   }

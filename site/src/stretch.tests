@@ -92,3 +92,15 @@ test "a one-legged log that rolls back down Marram Rise can climb it again" {
 
   expect reaches(edit creature, ground, ground.length)
 }
+
+test "a scout that has slid far down the Whaleback climbs it again" {
+  body = body_of([:arm, :leg, :neck, :head])
+  ground = Stretch.pick(body, :dunes).ground
+  var creature = Creature(body)
+  expect reaches(edit creature, ground, 1057.93)
+  for (push, ticks) in [(Push.right, 58), (Push.neither, 367), (Push.left, 57)] {
+    for _ in 0..ticks { creature.step(ground, push) }
+  }
+
+  expect reaches(edit creature, ground, ground.length)
+}
