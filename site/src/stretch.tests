@@ -1,15 +1,22 @@
+import random
 import ./body { Part, bodies_of_size, body_of }
 import ./creature { Creature, Push, ticks_per_second }
 import ./routes { way_for }
 import ./scout { Scout }
 
 // Every stretch that a player can meet with this many parts awake.
-fn stretches_of_size(size: Int) -> List<Stretch> {
+pub fn stretches_of_size(size: Int) -> List<Stretch> {
   if size == 0 { return [Stretch.pick(Body.bare(), :dunes)] }
 
-  bodies_of_size(size - 1).flat_map(body => {
-    body.choices().map(part => Stretch.pick(body.waking(part), way_for(part)))
-  })
+  var choices = List<(Body, Way)>()
+  for body in bodies_of_size(size - 1) {
+    for part in body.choices() {
+      choice = (body.waking(part), way_for(part))
+      if not choices.has(choice) { choices.push(choice) }
+    }
+  }
+
+  choices.map(((body, way)) => Stretch.pick(body, way))
 }
 
 // Whether a scout that takes over here gets the creature to `goal` within a minute.
@@ -61,7 +68,54 @@ test "the same dune is lower for a body that hops on one leg than for one with t
 
 type Presses = List<(Push, u8)> where it.size <= 30
 
-test "no run of keys buries the log or strands it" (wishes: List<Part>, presses: Presses) {
+type Percent = Int where 0 <= it <= 100
+type Fate = crossed | buried | stranded
+
+// A scout goes this far along the stretch, someone presses these keys, and a scout takes over.
+fn fate(stretch: Stretch, start: Percent, presses: [(Push, u8)]) -> Fate {
+  ground = stretch.ground
+  var creature = Creature(stretch.body)
+  if not reaches(edit creature, ground, ground.length * F64(start) / 100.0) { return :stranded }
+  for (push, ticks) in presses {
+    for _ in 0..ticks {
+      creature.step(ground, push)
+      is_above_ground = creature.position.y < ground.level(creature.position.x)
+      if not is_above_ground { return :buried }
+    }
+  }
+
+  if reaches(edit creature, ground, ground.length) { :crossed } else { :stranded }
+}
+
+// The generated test below makes too few runs to meet a rare trap, unless it's given `--for`. This
+// one always tries every stretch. Each size gets as many runs, so the clumsy small bodies, which
+// have few stretches, get the most on each.
+test "random keys, pressed all along every stretch, neither bury the log nor strand it" {
+  set_time_limit(5m)
+  size = each(0..=6)
+  stretches = stretches_of_size(size)
+  runs = 1000.ceil_div(stretches.size)
+  var rng = random.new(size), mishaps = List<(Fate, Text, Body, Int, List<(Push, u8)>)>()
+  for stretch in stretches {
+    for run in 0..runs {
+      start = 100 * run / runs
+      var presses = List<(Push, u8)>()
+      for _ in 0..=rng.below(8) { presses.push((Push.all[rng.below(3)], u8(rng.below(256)))) }
+      outcome = fate(stretch, start, presses)
+      if outcome != :crossed {
+        mishaps.push((outcome, stretch.name, stretch.body, start, presses))
+      }
+    }
+  }
+
+  expect mishaps == []
+}
+
+test "no run of keys buries the log or strands it" (
+  wishes: List<Part>,
+  start: Percent,
+  presses: Presses,
+) {
   set_time_limit(120s)
   var body = Body.bare(), way = Way.dunes
   for part in wishes {
@@ -70,15 +124,7 @@ test "no run of keys buries the log or strands it" (wishes: List<Part>, presses:
     way = way_for(part)
   }
 
-  ground = Stretch.pick(body, way).ground
-  var creature = Creature(body)
-  expect reaches(edit creature, ground, ground.length / 2.0)
-  for (push, ticks) in presses {
-    for _ in 0..ticks { creature.step(ground, push) }
-    expect creature.position.y < ground.level(creature.position.x)
-  }
-
-  expect reaches(edit creature, ground, ground.length)
+  expect fate(Stretch.pick(body, way), start, presses) == :crossed
 }
 
 test "a one-legged log that rolls back down Marram Rise can climb it again" {
