@@ -29,6 +29,13 @@ pub fn Attempt.advance(edit self, ground: Ground, push: Push, seconds: F64) {
   }
 }
 
+// Claims use this to speak of `advance`. To them, the result is none if the physics panics.
+pub fn Attempt.advanced(self, ground: Ground, push: Push, seconds: F64) -> Attempt? {
+  var next = self
+  next.advance(ground, push, seconds)
+  next
+}
+
 // Lets the creature come to a stand, once it has crossed the last stretch.
 pub fn Attempt.settle(edit self, ground: Ground, seconds: F64) {
   for _ in 0..@ticker.ticks_in(seconds) { @creature.step(ground, :neither) }

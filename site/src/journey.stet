@@ -1,7 +1,7 @@
 // The rules of the journey: arriving at a checkpoint, waking a part there, and going back to one.
 import ./body { Body, Part, grown_size }
 import ./routes { way_for }
-import ./scout { passes_trial }
+import ./scout { can_be_crossed, passes_trial }
 import ./stretch { Stretch }
 
 // One body's share of the journey. `woke` is the part that began it, which the bare log's doesn't
@@ -57,6 +57,7 @@ pub fn Journey.body(self) -> Body { @stages[@at].body() }
 
 pub fn Journey.stretch(self) -> read Stretch {
   claim passes_trial(@body(), result.ground)
+  claim can_be_crossed(@body(), result.ground)
 
   @stages[@at].stretch
 }

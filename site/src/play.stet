@@ -61,6 +61,11 @@ fn staged(take journey: Journey, take attempt: Attempt) -> Play {
 pub fn Play.advance(edit self, push: Push, seconds: F64) {
   claim identical(@journey, old @journey) and @eyed == old @eyed
 
+  // The keys move the log just as they moved the scouts', over the ground that they tested.
+  claim if not @journey.has_arrived {
+    identical((old @attempt).advanced(@journey.stretch().ground, push, seconds), some(@attempt))
+  }
+
   ground = @journey.stretch().ground
   match @journey.phase() {
     :traveling => @attempt.advance(ground, push, seconds)

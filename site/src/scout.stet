@@ -1,7 +1,8 @@
-// Scouts test a stretch of beach for a body. They play it unseen, with the game's own physics and
-// nothing but the player's two keys.
+// Scouts test a stretch of beach for a body. They play it unseen, in an attempt like the player's,
+// with nothing but the player's two keys.
+import ./attempt { Attempt }
 import ./body { Body }
-import ./creature { Creature, Push, ticks_per_second }
+import ./creature { Push, tick, ticks_per_second }
 import ./ground { Ground }
 
 // A scout holds the right key. When that stops getting it anywhere, it backs up and takes a run.
@@ -31,12 +32,22 @@ const time_limit = 32 * ticks_per_second
 
 // The scout lets go of the keys for the last `pause` ticks of every four seconds.
 fn crosses(body: Body, ground: Ground, pause: Int) -> Bool {
+  claim if result { can_be_crossed(body, ground) }
+
   breath = 4 * ticks_per_second
-  var creature = Creature(body), scout = Scout()
+  var attempt = Attempt(body), scout = Scout()
+  spec var keys: [Push] = []
   for now in 0..time_limit {
+    invariant keys.size == now and identical(played(body, ground, keys), some(attempt))
+
     is_resting = now % breath >= breath - pause
-    creature.step(ground, if is_resting { :neither } else { scout.push(creature.position.x) })
-    if creature.position.x >= ground.length { return true }
+    push = if is_resting { Push.neither } else { scout.push(attempt.creature.position.x) }
+    spec before = attempt
+    attempt.advance(ground, push, tick)
+    prove identical(before.advanced(ground, push, tick), some(attempt))
+    spec keys += [push]
+    prove identical(played(body, ground, keys), some(attempt))
+    if attempt.has_crossed(ground) { return true }
   }
 
   false
@@ -44,5 +55,25 @@ fn crosses(body: Body, ground: Ground, pause: Int) -> Bool {
 
 // One crossing could be a lucky bounce, so it takes a scout that hurries and one that dawdles.
 pub fn passes_trial(body: Body, ground: Ground) -> Bool {
+  claim if result { can_be_crossed(body, ground) }
+
   crosses(body, ground, 0) and crosses(body, ground, ticks_per_second * 2 / 3)
 }
+
+// Whether some keys, one for each tick, take a new attempt to the far end within 32 seconds.
+pub spec fn can_be_crossed(body: Body, ground: Ground) -> Bool {
+  any keys: [Push] {
+    keys.size <= 32 * ticks_per_second
+      and played(body, ground, keys) is some(attempt)
+      and attempt.creature.position.x >= ground.length
+  }
+}
+
+spec fn played(body: Body, ground: Ground, keys: [Push]) -> Attempt? {
+  push = keys.last() else return at_start(body)
+  before = played(body, ground, keys[..keys.size - 1]) else return none
+  before.advanced(ground, push, tick)
+}
+
+// To a proof, an optional result is none if the call panics.
+fn at_start(body: Body) -> Attempt? { Attempt(body) }

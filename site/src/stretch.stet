@@ -2,11 +2,13 @@
 import ./body { Body }
 import ./ground { Feature, Ground }
 import ./routes { Way, route_for }
-import ./scout { passes_trial }
+import ./scout { can_be_crossed, passes_trial }
 
 pub type Stretch { pub readonly name: Text, pub readonly body: Body, pub readonly ground: Ground }
   // There's no such thing as a stretch that its body hasn't crossed.
   claim passes_trial(@body, @ground)
+  // Whatever becomes of the trial, a player is never given a stretch that no keys get across.
+  claim can_be_crossed(@body, @ground)
 
 const steepnesses = [1.0, 0.85, 0.7, 0.55, 0.4, 0.25]
 

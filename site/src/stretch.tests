@@ -150,3 +150,7 @@ test "a scout that has slid far down the Whaleback climbs it again" {
 
   expect reaches(edit creature, ground, ground.length)
 }
+
+test "the choices lead to 181 stretches" {
+  expect List.filled_by(7, size => stretches_of_size(size).size).sum() == 181
+}
