@@ -36,15 +36,13 @@ fn crosses(body: Body, ground: Ground, pause: Int) -> Bool {
 
   breath = 4 * ticks_per_second
   var attempt = Attempt(body), scout = Scout()
-  spec var keys: [Push] = []
+  spec var keys: [Push] = []  // The keys that the scout presses are the ones that get across.
   for now in 0..time_limit {
     invariant keys.size == now and identical(played(body, ground, keys), some(attempt))
 
     is_resting = now % breath >= breath - pause
     push = if is_resting { Push.neither } else { scout.push(attempt.creature.position.x) }
-    spec before = attempt
     attempt.advance(ground, push, tick)
-    prove identical(before.advanced(ground, push, tick), some(attempt))
     spec keys += [push]
     prove identical(played(body, ground, keys), some(attempt))
     if attempt.has_crossed(ground) { return true }

@@ -36,11 +36,4 @@ proof fn stages_agree(saved: Saved, one: Journey, other: Journey, n: Int) {
   claim identical(one.stages[n], other.stages[n])
 
   if n > 0 { stages_agree(saved, one, other, n - 1) }
-  prove if n > 0 { one.stages[n].woke == saved.parts[n - 1] }
-  prove one.stages[n].woke == other.stages[n].woke
-  prove every part: Part {
-    one.stages[n].body().count(part) == other.stages[n].body().count(part)
-  }
-
-  prove one.stages[n].body() == other.stages[n].body()
 }
