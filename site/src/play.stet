@@ -89,6 +89,11 @@ pub fn Play.arrive(edit self) -> Bool {
       and @journey.stages[@journey.at].tumbles == old @attempt.creature.tumbles
   }
 
+  claim @journey.stages.size == old @journey.stages.size
+  claim every n in 0..@journey.stages.size {
+    n == @journey.at or identical(@journey.stages[n], (old @journey.stages)[n])
+  }
+
   if @journey.has_arrived or not @attempt.has_crossed(@journey.stretch().ground) { return false }
   var journey = @journey
   journey.arrive(@attempt.creature.tumbles)
