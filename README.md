@@ -19,22 +19,27 @@ The browser saves the journey at each checkpoint. If it's open in two tabs, the 
 
 ## The rules that it keeps
 
-These are proved, in body.stet, journey.stet and stretch.stet:
+These are proved. Each proof covers the calls that return, and none rules out a panic.
 
-- **Each checkpoint wakes exactly one part.** It's the one that was chosen, and nothing wakes between checkpoints.
-- **A hand or a foot never wakes before its limb,** nor the head before the neck.
-- **There's always a choice** of at least two parts, and none that's offered is refused.
-- **Going back to a checkpoint restores that choice.** It's open again to the body that first faced it, with what was chosen remembered. Choosing the same gives the same body and the same stretch.
-- **The ending has one ghost for every body,** from the bare log to the last, in order.
+- **Each checkpoint wakes exactly one part.** It's the one that was chosen, and nothing wakes between checkpoints (journey.stet).
+- **A hand or a foot never wakes before its limb,** nor the head before the neck (body.stet).
+- **There's always a choice** of at least two parts, and none that's offered is refused (body.stet, journey.stet).
+- **No checkpoint is skipped.** All those behind the log are reached. Arriving reaches just that one, and the other stretches keep their tumbles (journey.stet). In play, the log arrives when it's at the end of its stretch, and only then (play.stet).
+- **Going back to a checkpoint restores that choice.** It's open again to the body that first faced it, with what was chosen remembered. Choosing the same gives the same body and stretch, and keeps the later checkpoints. Choosing differently leaves them unreached (journey.stet).
+- **The creature that you move has the journey's body.** Only while you choose does it try on a part, and just the one that you're looking at (play.stet). The physics and the pose get just that body's limbs, hands, feet and head (creature.stet, pose.stet).
+- **The ending has one ghost for every body** of the journey, from the bare log to the last, each with that body's limbs. There are none before the end (play.stet, procession.stet).
+- **Every stretch can be crossed by the body that faces it.** Some keys take the player's log from its start to the far end within 32 seconds (scout.stet, play.stet). The proof lets the keys change 120 times a second, so other frame rates are only tested.
+- **A journey comes back just as it was saved** (saved.stet). The proof stops at the saved record. Writing that to the browser as JSON, and doing so at the right times, are only tested.
 
-**Every stretch is tested for the body that will cross it.** This rule is checked on every call. Before a stretch is shown, two unseen scouts play it with that body, the game's physics and the two keys. One hurries and one dawdles, and the terrain is lowered until both get across. It's proved that no stretch skips that trial. That some height always passes is only tested, for every choice that a player can make.
+**Every stretch is tested for the body that will cross it.** This rule is checked on every call, and the proof that it can be crossed rests on that. Before a stretch is shown, two unseen scouts play it with that body, just as a player would. One hurries and one dawdles, and the terrain is lowered until both get across. It's proved that no stretch skips that trial. That some height always passes is only tested, for all 181 stretches that the choices lead to.
 
 These are only tested too:
 
-- The physics and the scouts. Each of the 83 bodies goes the way that it's pushed. On level sand, waking a part never adds tumbles, and every grown body walks.
-- That resting partway along a stretch, or pressing keys at random, doesn't strand the log.
-- Saving and restoring.
-- The page itself: noticing that the log has reached a checkpoint, the controls, and drawing the body, the terrain, the offers and the ghosts that the rules give it.
+- On every stretch, a player who copies either scout's keys ends just where it did. One who holds the right key and heeds the "Stuck?" hint gets across within a minute, at 10, 60 and 144 frames a second.
+- The physics. Each of the 83 bodies goes the way that it's pushed, and every limb paddles with either key. On level sand, waking a part never adds tumbles, and every grown body walks.
+- Each part does something itself. Every body that has just woken one is dropped on sand and into water beside a twin, which has the same stance and balance but not the part, and they tumble differently in at least one fall. On the smallest body that can have it, each kind of part swims farther, a hand or a foot climbs farther, a neck vaults, and a head breaks a fall.
+- Resting partway along a stretch, or pressing keys at random, doesn't strand the log. Each test run tries some 7,000 runs of keys, from all along every stretch. That's still a sample, so after changing the physics or the routes, also run `stet test site/src/stretch.tests --for 90s`.
+- The page itself: the controls, calling the right rule for each of them and for each frame, and drawing the poses, the terrain and the offers that the rules give it. Where the ghosts stand is only tested too.
 
 The sound is tested only for errors. Nobody has listened to it.
 
@@ -42,9 +47,10 @@ The sound is tested only for errors. Nobody has listened to it.
 
 - There are ten parts, and a journey wakes six. A patch offers whatever can still wake, so it stops offering a neck once there is one. The head is an addition, to give the neck an end as the other limbs have.
 - "Restores that choice" could mean the question or the answer, so going back gives both.
+- "Changes how the body tumbles" happens in two ways. Any part adds balance, and it also pushes on whatever it touches. So on level sand, a part that doesn't reach the ground adds only balance, as do a two-legged walker's arms, neck and head.
 
 ## The code
 
-In site/src, game.stet, controls.stet and sound.stet hold the page's state, and app.stet and views/ draw it. The other files are plain functions. Start at journey.stet for the rules, or at gait.stet and creature.stet for the movement.
+In site/src, game.stet, controls.stet and sound.stet hold the page's state, and app.stet and views/ draw it. The other files are plain functions. Start at journey.stet and play.stet for the rules, or at gait.stet and creature.stet for the movement.
 
 It uses Stet's look, icons, dialog, tooltips, shortcuts and list keys. The two moving keys don't go through widgets/shortcuts, which hears presses but not holds. Hints are written in the sky and not as toasts, since each should last just as long as its cause.

@@ -31,6 +31,7 @@ proof fn a_save_describes_one_journey(saved: Saved, one: Journey, other: Journey
   }
 }
 
+// Each body follows from the one before it and its part, and its stretch follows from those.
 proof fn stages_agree(saved: Saved, one: Journey, other: Journey, n: Int) {
   require saved.describes(one) and saved.describes(other) and 0 <= n < one.stages.size
   claim identical(one.stages[n], other.stages[n])
