@@ -1,5 +1,9 @@
-import test_tabs { css }
+import json
+import random
+import test_tabs { BrowserTab, css }
+import ./journey { Journey, journey_through }
 import ./player { cross, open_game, resume }
+import ./saved { Saved }
 
 with test_tabs
 
@@ -13,4 +17,73 @@ test "a tab that was left open doesn't erase the checkpoints that another has re
   left_open.click(css("nav button:first-of-type"))
   other.reload()
   expect other.is_visible("Go to checkpoint 2")
+}
+
+fn save_in(tab: BrowserTab) -> Saved? { json.try_decode<Saved>(try tab.stored(:local, "journey")) }
+
+fn expect_to_show(tab: BrowserTab, model: Journey) {
+  expect tab.count(css("nav button:enabled")) == Saved.of(model).tumbles.size
+  cards = if model.phase() == :choosing { model.body().choices() } else { [] }
+  expect tab.count(css(".offer")) == cards.size
+  for part in cards { expect tab.count(css("#about-{part.name}")) == 1 }
+}
+
+test "moves that are spread over three tabs make the journey that they would in one" {
+  set_time_limit(5m)
+  var rng = random.new(each(1, 2)), model = journey_through([:leg, :arm])
+  model.arrive(3)
+  tabs = [resume([:leg, :arm], has_arrived: true), open_game(), open_game()]
+  for tab in tabs { tab.hide() }
+  for _ in 0..10 {
+    tab = tabs[rng.below(3)]
+    tab.show()
+    expect_to_show(tab, model)
+    if rng.below(2) == 0 or model.phase() == :ended {
+      checkpoint = rng.below(Saved.of(model).tumbles.size)
+      tab.click(css("nav button:nth-of-type({checkpoint + 1})"))
+      expect model.return_to(checkpoint)
+    } else if model.phase() == :choosing {
+      card = rng.below(model.body().choices().size)
+      tab.click(css(".offer:nth-child({card + 1})"))
+      expect model.wake(model.body().choices()[card])
+    } else {
+      cross(tab)
+      model.arrive(3)
+    }
+
+    // The model has no physics, so it knows which stretches were crossed but not their tumbles.
+    stored = save_in(tab) else panic("nothing was saved")
+    expect stored.tumbles.size == Saved.of(model).tumbles.size
+    expect stored == Saved { ..Saved.of(model), tumbles: stored.tumbles }
+    tab.hide()
+  }
+}
+
+test "a tab that slept through another's save catches up, whatever it does next" {
+  set_time_limit(120s)
+  control = each("Go right", "Wake a foot", "Go to checkpoint 2")
+  tab = resume([:leg], has_arrived: control != "Go right")
+  var newer = journey_through([:leg, :leg, :arm, :neck])
+  newer.arrive(3)
+  tab.store(:local, "journey", json.encode(Saved.of(newer)), is_heard: false)
+  if control == "Go right" { cross(tab) } else { tab.click(control) }
+  expect save_in(tab) == Saved.of(newer)
+  expect_to_show(tab, newer)
+}
+
+type Mishap = full | cleared | damaged
+
+test "the journey goes on if the storage is full, or the save is cleared or damaged" {
+  tab = resume([:leg], has_arrived: true)
+  match each(Mishap.all) {
+    :full => tab.set_storage_full(true)
+    :cleared => tab.store(:local, "journey", none, is_heard: each(true, false))
+    :damaged => tab.store(:local, "journey", "[", is_heard: each(true, false))
+  }
+
+  tab.click("Wake a foot")
+  tab.click("Go to checkpoint 1, where a leg woke")
+  tab.set_storage_full(false)
+  tab.click("Go to checkpoint 2, where a foot woke")
+  expect save_in(tab) == Saved { parts: [:leg, :foot], tumbles: [3, 3], at: 1, has_arrived: true }
 }
