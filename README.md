@@ -15,7 +15,7 @@ It's a web page of HTML and SVG, written in Stet. Stet's pages are experimental,
 - The trail along the top goes to any checkpoint that you've reached. Later ones are kept until you choose differently.
 - **R** retries a stretch, **N** starts over, and **M** mutes the sound.
 
-The browser saves the journey at each checkpoint. If it's open in two tabs, the later save wins.
+The browser saves the journey at each checkpoint. All its tabs play that one journey, so each goes to wherever another has saved.
 
 ## The rules that it keeps
 

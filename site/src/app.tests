@@ -88,12 +88,11 @@ test "a reload keeps an open choice, a part that woke, a step back, and a fresh 
   expect tab.is_disabled("Still ahead: checkpoint 1")
 }
 
-test "two tabs at one checkpoint each wake their own part, and the later is saved" {
+test "of two tabs at one checkpoint, both get the part that either wakes" {
   first = resume([], has_arrived: true)
   second = open_game()
-  first.click("Wake an arm")
   second.click("Wake a leg")
-  expect parts_drawn(first) == [1, 0, 0, 0, 0, 0] and parts_drawn(second) == [0, 0, 1, 0, 0, 0]
+  expect parts_drawn(first) == [0, 0, 1, 0, 0, 0] and parts_drawn(second) == [0, 0, 1, 0, 0, 0]
   first.reload()
   expect parts_drawn(first) == [0, 0, 1, 0, 0, 0]
 }

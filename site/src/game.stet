@@ -9,7 +9,7 @@ import ./saved { Saved }
 import ./sound
 import ./vector { Vector, easing }
 
-live slot = storage.slot("journey", Saved {})
+live slot = storage.slot("journey", Saved {}, on.outside_change: catch_up())
 
 var play = Play(@slot.value.restore())
 pub var knocks = Knocks()
@@ -97,7 +97,19 @@ fn place_log(along: Journey) {
   @knocks = Knocks()
 }
 
-fn save() { @slot.set(Saved.of(@journey)) }
+fn save() {
+  // A frozen tab doesn't hear of saves. If it missed one, that replaces the move that it just made.
+  @slot.read_again()
+  @slot.set(Saved.of(@journey))
+}
+
+// All tabs play one journey, so that one that was left open can't save an older one over it.
+fn catch_up() {
+  newest = @slot.found else return
+  place_log(newest.restore())
+  controls.release_all()
+  @camera = camera_target()
+}
 
 // The camera follows the ground under the log, so that it doesn't bounce with every tumble.
 fn camera_target() -> Vector {

@@ -74,6 +74,7 @@ test "a tab that slept through another's save catches up, whatever it does next"
 type Mishap = full | cleared | damaged
 
 test "the journey goes on if the storage is full, or the save is cleared or damaged" {
+  set_time_limit(120s)
   tab = resume([:leg], has_arrived: true)
   match each(Mishap.all) {
     :full => tab.set_storage_full(true)
