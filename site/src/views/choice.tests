@@ -87,3 +87,19 @@ test "a part that was only looked at is gone after a reload, a step back or anot
   tab.click("Wake a foot")
   expect parts_drawn(tab) == [0, 0, 1, 1, 0, 0]
 }
+
+test "on a phone, one tap too many on the paddle doesn't erase the later checkpoints" {
+  set_time_limit(120s)
+  tab = resume([:leg, :leg, :arm], has_arrived: true)
+  tab.resize(390, 740)
+  tab.click("Go to checkpoint 1, where a leg woke")
+  tab.click("Wake a leg")
+  tab.finger_down(css("main"), 332.0, 682.0)
+  expect becomes_true(40s, () => tab.is_visible("Wake a neck"))
+  tab.finger_up()
+
+  wait(100ms)
+  tab.finger_down(css("main"), 332.0, 682.0)
+  tab.finger_up()
+  expect tab.is_visible("Go to checkpoint 4")
+}
