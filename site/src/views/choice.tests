@@ -1,4 +1,4 @@
-import test_tabs { becomes_true, css, wait }
+import test_tabs { becomes_true, css, role, wait }
 import ../player { cross, offers, open_game, parts_drawn, place_of, resume }
 
 with test_tabs
@@ -102,4 +102,29 @@ test "on a phone, one tap too many on the paddle doesn't erase the later checkpo
   tab.finger_down(css("main"), 332.0, 682.0)
   tab.finger_up()
   expect tab.is_visible("Go to checkpoint 4")
+}
+
+test "on any screen, taps that go on where the paddles were change nothing as the log arrives" {
+  set_time_limit(5m)
+  (width, height) = each((320, 568), (568, 320), (820, 1100))
+  parts = [Part.leg, :leg, :foot, :foot, :neck, :head]
+  tab = resume(parts[..each(1, 6)])
+  tab.resize(width, height)
+  paddles = tab.bounding_boxes(css(".paddle"))
+  tab.key_down("right")
+  expect becomes_true(40s, () => not tab.is_visible("Go right"))
+  tab.key_up("right")
+
+  before = (tab.stored(:local, "journey"), parts_drawn(tab))
+  for (across, down) in [(0.5, 0.5), (0.1, 0.1), (0.9, 0.1), (0.1, 0.9), (0.9, 0.9)] {
+    for paddle in paddles {
+      (x, y) = (paddle.x + across * paddle.width, paddle.y + down * paddle.height)
+      tab.finger_down(css("main"), x, y)
+      tab.finger_up()
+      expect (tab.stored(:local, "journey"), parts_drawn(tab)) == before
+      expect tab.count(role(:dialog)) == 0
+    }
+
+    wait(200ms)
+  }
 }
