@@ -11,7 +11,7 @@ It's a web page of HTML and SVG, written in Stet. Stet's pages are experimental,
 ## Playing
 
 - Hold **←** or **→**, **A** or **D**, or a button in a bottom corner. If you're stuck, back up and take a run. Letting go for a moment steadies a body that's about to fall.
-- In the sunlight, click a card, or use the same two keys and **Enter**. An arm or a hand leads on to rocks, a leg or a foot to dunes, and the neck or the head to tide pools.
+- In the sunlight, click a card, or use the same two keys and **Enter**. The cards ignore clicks and taps for a second after you arrive, since those may be meant for the buttons that were there. An arm or a hand leads on to rocks, a leg or a foot to dunes, and the neck or the head to tide pools.
 - The trail along the top goes to any checkpoint that you've reached. Later ones are kept until you choose differently.
 - **R** retries a stretch, **N** starts over, and **M** mutes the sound.
 

@@ -40,6 +40,8 @@ main {
 .hour-6 { --sky: #bd9fca; --haze: #ffbd87; --sea: #667fa8; --sand: #eebf96; --sun-height: -26px }
 .dusk { --sky: #22245a; --haze: #b56a8c; --sea: #3a4380; --sand: #c79d94; --sun-height: 14px; --starlight: .9; --sky-text: var(--paper) }
 
+.untouchable { opacity: .6; pointer-events: none }
+
 @keyframes appear { from { opacity: 0; translate: 0 .6rem } }
 
 @media (prefers-reduced-motion: reduce) {

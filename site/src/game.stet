@@ -53,7 +53,7 @@ fn follow_log() {
   if not @play.arrive() { return }
 
   save()
-  controls.release_all()
+  controls.retire_paddles()
   if @journey.phase() == :ended { sound.chime(@journey.body().size()) }
 }
 

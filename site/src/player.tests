@@ -30,7 +30,10 @@ pub fn cross(tab: BrowserTab) {
   tab.key_down("right")
   for _ in 0..8 {
     _ = becomes_true(40s, () => not tab.is_visible("Go right") or tab.is_visible("Stuck?"))
-    if not tab.is_visible("Go right") { return tab.key_up("right") }
+    if not tab.is_visible("Go right") {
+      tab.key_up("right")
+      return wait(1s)  // The cards take no clicks until then.
+    }
 
     tab.key_down("left")
     wait(1s)

@@ -1,6 +1,7 @@
 // The choice that's offered in a patch of sunlight.
 import widgets/list_keys
 import ../body { Part }
+import ../controls
 import ../game
 import ../routes { way_for }
 import ../words
@@ -10,7 +11,7 @@ pub view Choice() {
   live earlier = game.journey.choice_at(game.journey.at)
 
   <section class="choice" aria-label="Parts that can wake">
-    <div class="cards">
+    <div class="cards" class.untouchable={controls.expects_stray_taps}>
       for part in game.journey.body().choices() {
         <Card part={part} was_chosen={@earlier == part}/>
       }

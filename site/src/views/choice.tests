@@ -23,6 +23,7 @@ test "the first sunlight offers an arm, a leg or a neck, and the next offers tha
 }
 
 test "the two keys try each part on the log, and Enter wakes just one" {
+  set_time_limit(120s)
   tab = open_game()
   cross(tab)
   tab.press("right")
@@ -38,11 +39,13 @@ test "the two keys try each part on the log, and Enter wakes just one" {
 }
 
 test "a key that's still down on arriving neither moves the choice nor starts the next stretch" {
+  set_time_limit(120s)
   tab = open_game()
   tab.key_down("right")
   expect becomes_true(40s, () => tab.is_visible("Wake an arm"))
   tab.key_repeat("right")
   expect tab.is_focused("Wake an arm")
+  wait(1s)
   tab.click("Wake a leg")
   wait(2s)
   expect place_of(tab).x == 0.0
@@ -106,7 +109,7 @@ test "on a phone, one tap too many on the paddle doesn't erase the later checkpo
 
 test "on any screen, taps that go on where the paddles were change nothing as the log arrives" {
   set_time_limit(5m)
-  (width, height) = each((320, 568), (568, 320), (820, 1100))
+  (width, height) = each((480, 320), (320, 568), (820, 1100))
   parts = [Part.leg, :leg, :foot, :foot, :neck, :head]
   tab = resume(parts[..each(1, 6)])
   tab.resize(width, height)

@@ -1,4 +1,5 @@
 // The other log, the ghosts, and the list of the bodies that they were.
+import ../controls
 import ../game
 import ../journey { Stage }
 import ../words
@@ -31,7 +32,7 @@ pub view Ending() {
     <ol>
       for n, stage in game.journey.stages key n { <Memory stage={stage}/> }
     </ol>
-    <p>
+    <p class.untouchable={controls.expects_stray_taps}>
       "Pick a checkpoint above to grow another way, or "
       <button class="link" on.click={toolbar.ask_to_start_over()}>"start over"</button>
       "."
