@@ -4,6 +4,7 @@ import widgets/tooltips
 import ./controls
 import ./game
 import ./sound
+import ./speaker { Speaker, WebAudio }
 import ./views/caption { Caption }
 import ./views/choice { Choice }
 import ./views/ending { Ending }
@@ -11,6 +12,8 @@ import ./views/paddles { Paddle }
 import ./views/scene { Scene }
 import ./views/toolbar { Toolbar }
 import ./views/trail { Trail }
+
+with Speaker = WebAudio {}
 
 view Page() {
   <main

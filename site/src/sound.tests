@@ -1,0 +1,38 @@
+import tasks
+import test_tabs { BrowserTab, wait }
+import ./player { open_game, resume }
+
+// Like a browser's, it runs only once it's been started, and that may take a while.
+type FakeSpeaker { takes: Duration = 50ms, is_running: Bool = false }
+
+FakeSpeaker is Speaker {
+  fn start(edit self) -> Speaker.start {
+    if not @is_running { _ = tasks.sleep(@takes) }
+    @is_running = true
+    :ok
+  }
+
+  fn play(self, _note: Note) {}
+}
+
+test "a rolling log plays notes until it's muted" with test_tabs, Speaker = FakeSpeaker {} {
+  tab = open_game()
+  tab.press("m")
+  tab.key_down("right")
+  wait(3s)
+  heard = Speaker.play.calls.size
+  expect heard > 2
+
+  tab.press("m")
+  wait(3s)
+  expect Speaker.play.calls.size == heard
+}
+
+test "a part that wakes chimes, even at a visit's first press"
+    with test_tabs, Speaker = FakeSpeaker {} {
+  tab = resume([:leg], has_arrived: true)
+  tab.store(:local, "muted", "false")
+  tab.click("Wake a foot")
+  wait(1s)
+  expect Speaker.play.calls.map(call => call.args.note.pitch) == [392.0, 440.0, 587.32]
+}
