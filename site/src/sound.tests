@@ -36,3 +36,14 @@ test "a part that wakes chimes, even at a visit's first press"
   wait(1s)
   expect Speaker.play.calls.map(call => call.args.note.pitch) == [392.0, 440.0, 587.32]
 }
+
+test "notes don't pile up while the browser holds the sound back"
+    with test_tabs, Speaker = FakeSpeaker { takes: 4s } {
+  tab = open_game()
+  tab.press("m")
+  tab.key_down("right")
+  wait(3s)
+  expect Speaker.play.calls.size == 0
+  wait(4s)
+  expect Speaker.play.calls.size > 0
+}
