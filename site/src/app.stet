@@ -15,6 +15,9 @@ import ./views/trail { Trail }
 
 with Speaker = WebAudio {}
 
+// Every note goes through the function that knows when one may be played.
+claim never uses Speaker.play except [sound.strike]
+
 view Page() {
   <main
     class="light hour-{game.journey.at}"

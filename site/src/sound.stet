@@ -34,6 +34,9 @@ pub fn chime(parts: Int) {
   }
 }
 
-fn strike(note: Note) {
+pub fn strike(note: Note) {
+  // A speaker that isn't running would keep its notes, and later play them all at once.
+  claim before Speaker.play(_) { last Speaker.is_running returned true }
+
   if not @is_muted { Speaker.play(note) }
 }

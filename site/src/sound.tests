@@ -3,15 +3,16 @@ import test_tabs { BrowserTab, wait }
 import ./player { open_game, resume }
 
 // Like a browser's, it runs only once it's been started, and that may take a while.
-type FakeSpeaker { takes: Duration = 50ms, is_running: Bool = false }
+type FakeSpeaker { takes: Duration = 50ms, has_started: Bool = false }
 
 FakeSpeaker is Speaker {
   fn start(edit self) -> Speaker.start {
-    if not @is_running { _ = tasks.sleep(@takes) }
-    @is_running = true
+    if not @has_started { _ = tasks.sleep(@takes) }
+    @has_started = true
     :ok
   }
 
+  fn is_running(self) -> Bool { @has_started }
   fn play(self, _note: Note) {}
 }
 

@@ -7,6 +7,7 @@ pub data Note { pitch: F64, seconds: F64, delay: F64 = 0.0, bend: F64 = 1.0 }
 pub port Speaker {
   // Waits until the browser allows sound. It decides that by whether a key or a tap led here.
   start() within forever -> ok | failed
+  is_running() -> Bool
   play(note: Note)
 }
 
@@ -20,8 +21,11 @@ pub WebAudio is Speaker {
     if speaker.audio is some(context) and context.state == :suspended {
       await context.resume() catch _ { return :failed }
     }
+
     :ok
   }
+
+  fn is_running(self) -> Bool { speaker.audio is some(context) and context.state == :running }
 
   fn play(self, note: Note) {
     context = speaker.audio else return
