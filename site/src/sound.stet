@@ -28,7 +28,11 @@ pub fn knock(knock: Knock) {
 }
 
 // A rising run, which is a note longer for each part that's awake.
-pub fn chime(parts: Int) {
+pub action chime(parts: Int) {
+  restart if running
+
+  // If this is the visit's first press, the speaker is still starting.
+  if @is_muted or await Speaker.start() is not :ok { return }
   for n in 0..=parts {
     strike(Note { pitch: 2.0 * scale.sorted()[n], seconds: 1.4, delay: 0.11 * F64(n) })
   }
@@ -38,5 +42,5 @@ pub fn strike(note: Note) {
   // A speaker that isn't running would keep its notes, and later play them all at once.
   claim before Speaker.play(_) { last Speaker.is_running returned true }
 
-  if not @is_muted { Speaker.play(note) }
+  if not @is_muted and Speaker.is_running() { Speaker.play(note) }
 }

@@ -1,13 +1,13 @@
-import tasks
 import test_tabs { BrowserTab, wait }
 import ./player { open_game, resume }
 
-// Like a browser's, it runs only once it's been started, and that may take a while.
-type FakeSpeaker { takes: Duration = 50ms, has_started: Bool = false }
+// Like a browser's, it runs only once it's been started, and it may not allow that at first.
+type FakeSpeaker { refusals: Int = 0, has_started: Bool = false }
 
 FakeSpeaker is Speaker {
   fn start(edit self) -> Speaker.start {
-    if not @has_started { _ = tasks.sleep(@takes) }
+    @refusals -= 1
+    if @refusals >= 0 { return :failed }
     @has_started = true
     :ok
   }
@@ -39,12 +39,14 @@ test "a part that wakes chimes, even at a visit's first press"
 }
 
 test "notes don't pile up while the browser holds the sound back"
-    with test_tabs, Speaker = FakeSpeaker { takes: 4s } {
+    with test_tabs, Speaker = FakeSpeaker { refusals: 1 } {
   tab = open_game()
-  tab.press("m")
+  tab.store(:local, "muted", "false")
   tab.key_down("right")
   wait(3s)
   expect Speaker.play.calls.size == 0
+
+  tab.key_down("d")
   wait(4s)
   expect Speaker.play.calls.size > 0
 }
