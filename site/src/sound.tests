@@ -50,3 +50,11 @@ test "notes don't pile up while the browser holds the sound back"
   wait(4s)
   expect Speaker.play.calls.size > 0
 }
+
+test "unmuting on the move brings the sound back" with test_tabs, Speaker = FakeSpeaker {} {
+  tab = open_game()
+  tab.key_down("right")
+  tab.press("m")
+  wait(3s)
+  expect Speaker.play.calls.size > 0
+}
