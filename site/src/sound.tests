@@ -58,3 +58,20 @@ test "unmuting on the move brings the sound back" with test_tabs, Speaker = Fake
   wait(3s)
   expect Speaker.play.calls.size > 0
 }
+
+test "however it's muted and unmuted, a rolling log is heard just when Mute is off"
+    with test_tabs, Speaker = FakeSpeaker {} {
+  set_time_limit(120s)
+  var wants_quiet = each(true, false)
+  uses_key = each(false, true)
+  tab = open_game()
+  tab.store(:local, "muted", "{wants_quiet}")
+  tab.key_down("right")
+  for _ in 0..3 {
+    heard = Speaker.play.calls.size
+    wait(2s)
+    expect (Speaker.play.calls.size == heard) == wants_quiet
+    if uses_key { tab.press("m") } else { tab.click("Mute") }
+    wants_quiet = not wants_quiet
+  }
+}
