@@ -9,7 +9,10 @@ pub live is_muted = @muted.value
 // A pentatonic scale, in which any notes sound well together. It has one for each voice.
 const scale = [196.0, 220.0, 293.66, 392.0, 329.63, 440.0, 587.33]
 
-pub fn toggle() { @muted.set(not @is_muted) }
+pub fn toggle() {
+  @muted.set(not @is_muted)
+  unlock()
+}
 
 // A browser allows sound only after a key press or a tap, so this is called for each.
 pub action unlock() {
