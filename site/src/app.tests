@@ -161,3 +161,10 @@ test "leaving the window lets go of the keys" {
   tab.show()
   expect tab.count(css(".held")) == 0
 }
+
+test "holding M mutes just once" {
+  tab = open_tab("/")
+  tab.key_down("m")
+  tab.key_repeat("m")
+  expect tab.attribute("Mute", "aria-pressed") == "true"
+}
