@@ -168,3 +168,18 @@ test "holding M mutes just once" {
   tab.key_repeat("m")
   expect tab.attribute("Mute", "aria-pressed") == "true"
 }
+
+test "no key does anything more when it repeats, even once the log has moved on" {
+  set_time_limit(120s)
+  tab = resume([:leg], has_arrived: each(false, true))
+  for key in ["r", "m", "a", "left", "d", "space", "enter", "n"] {
+    tab.key_down("right")
+    tab.key_down(key)
+    wait(300ms)
+    before = (tab.screen(), parts_drawn(tab), place_of(tab).x)
+    tab.key_repeat(key)
+    expect (tab.screen(), parts_drawn(tab), place_of(tab).x) == before
+    tab.key_up(key)
+    tab.key_up("right")
+  }
+}
