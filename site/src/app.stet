@@ -47,18 +47,18 @@ view Page() {
 
 fn press(event: KeyEvent) {
   sound.unlock()
+  push = controls.push_for(event.code)
+  is_move = push != :neither and not (event.ctrl or event.alt or event.meta)
+  if is_move { event.prevent_default() }
+
+  // A held key counts once. The one that carried the log into the sunlight is usually still down.
+  if event.repeat { return }
   toolbar.press(event)
 
   // A click on the scenery takes the focus from the cards, but Enter should still wake the part.
   if event.key == "Enter" and event.target_is_self and game.eyed is some(part) { game.wake(part) }
 
-  push = controls.push_for(event.code)
-  if push == :neither or event.ctrl or event.alt or event.meta { return }
-
-  event.prevent_default()
-
-  // The key that carried the log into the sunlight is usually still down, and repeating.
-  if event.repeat { return }
+  if not is_move { return }
   controls.hold(event.code, push)
   if game.journey.phase() == :choosing {
     choice.move(if push == :left { :previous } else { :next })
