@@ -15,6 +15,9 @@ import ./views/trail { Trail }
 
 with Speaker = WebAudio {}
 
+// Starting over forgets every checkpoint, so the player has to have said yes.
+claim before game.start_over() { dialog.confirm returned true }
+
 // Every note goes through the function that knows when one may be played.
 claim never uses Speaker.play except [sound.strike]
 
