@@ -154,3 +154,17 @@ test "a scout that has slid far down the Whaleback climbs it again" {
 test "the choices lead to 181 stretches" {
   expect List.filled_by(7, size => stretches_of_size(size).size).sum() == 181
 }
+
+test "no stretch passes its trial by losing a landform, or over half of one's height" {
+  set_time_limit(120s)
+  for body in bodies_of_size(each(0..=6)) {
+    for way in Way.all {
+      ground = Stretch.pick(body, way).ground
+      features = route_for(body.size(), way).features
+      expect ground.sites.map(it => it.landform) == features.map(it => it.landform)
+      for n, site in ground.sites {
+        expect ground.outline(site).any(point => point.y.abs() >= features[n].height / 2.0)
+      }
+    }
+  }
+}
