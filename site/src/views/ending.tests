@@ -66,3 +66,19 @@ test "a body that was given up by going back has no ghost" {
   expect tab.count(css(".ghost")) == 7
   expect parts_drawn(tab, figure: ".ghost:nth-child(7)") == [1, 0, 2, 1, 1, 1]
 }
+
+test "all seven ghosts can be seen, on a wide screen and on a phone" {
+  set_time_limit(120s)
+  tab = resume([:leg, :leg, :arm, :foot, :neck, :head], has_arrived: true)
+  wait(5s)
+  for n in 1..=7 {
+    expect numbers_in(tab, ".ghost:nth-child({n})", "opacity") == [0.88]
+  }
+
+  for (width, height) in [(1280, 800), (320, 568), (568, 320)] {
+    tab.resize(width, height)
+    ghosts = tab.bounding_boxes(css(".ghost"))
+    expect ghosts.size == 7
+    expect ghosts.all(it => it.x >= 0.0 and it.y >= 0.0 and it.x + it.width <= F64(width))
+  }
+}
