@@ -69,6 +69,16 @@ test "rolling the wrong way gets a hint" {
   expect becomes_true(5s, () => tab.is_visible("The other log is off to the right."))
 }
 
+test "a log that's stuck on the Knuckles gets a hint, until it backs up" {
+  set_time_limit(120s)
+  tab = resume([:neck, :arm, :hand])
+  tab.key_down("right")
+  expect becomes_true(10s, () => tab.is_visible("Stuck?"))
+  tab.key_down("left")
+  wait(500ms)
+  expect not tab.is_visible("Stuck?")
+}
+
 test "a reload keeps an open choice, a part that woke, a step back, and a fresh start" {
   set_time_limit(120s)
   tab = open_game()
