@@ -8,6 +8,11 @@ It's a web page of HTML and SVG, written in Stet. Stet's pages are experimental,
     stet test
     stet prove
 
+## Questions for the owner
+
+- **Should every part be felt on the stretch that it leads to?** For 9 of the 202 ways to wake a part on a body, a hurrying scout tumbles across that stretch within a degree of a twin that has the same balance and not the part. All nine are a two-legged walker's arm, hand or head. The alternative is terrain that they can reach, such as overhangs or deeper water.
+- **Should choosing differently ask first?** It forgets the later checkpoints, with only a line in the sky as a warning. The alternative is a question like Start over's, which would slow down trying other bodies.
+
 ## Playing
 
 - Hold **←** or **→**, **A** or **D**, or a button in a bottom corner. If you're stuck, back up and take a run. Letting go for a moment steadies a body that's about to fall.
@@ -30,8 +35,10 @@ These are proved. Each proof covers the calls that return, and none rules out a 
 - **The ending has one ghost for every body** of the journey, from the bare log to the last, each with that body's limbs. There are none before the end (play.stet, procession.stet).
 - **Every stretch can be crossed by the body that faces it.** Some keys take the player's log from its start to the far end within 32 seconds (scout.stet, play.stet). The proof lets the keys change 120 times a second, so other frame rates are only tested.
 - **A journey comes back just as it was saved** (saved.stet). The proof stops at the saved record. Writing that to the browser as JSON, and doing so at the right times, are only tested.
+- **Start over only runs after the player has said yes** to a question (app.stet). That nothing else throws a journey away is only tested.
+- **A note is only played once the speaker has said that it's running,** so that notes don't pile up while the browser holds the sound back (sound.stet).
 
-**Every stretch is tested for the body that will cross it.** This rule is checked on every call, and the proof that it can be crossed rests on that. Before a stretch is shown, two unseen scouts play it with that body, just as a player would. One hurries and one dawdles, and the terrain is lowered until both get across. It's proved that no stretch skips that trial. That some height always passes is only tested, for all 181 stretches that the choices lead to.
+**Every stretch is tested for the body that will cross it.** This rule is checked on every call, and the proof that it can be crossed rests on that. Before a stretch is shown, two unseen scouts play it with that body, just as a player would. One hurries and one dawdles, and the terrain is lowered until both get across. It's proved that no stretch skips that trial. That some height always passes is only tested, for all 181 stretches that the choices lead to. So is that each keeps its landforms, at half their height or more, since level sand would meet the proofs.
 
 These are only tested too:
 
@@ -39,9 +46,10 @@ These are only tested too:
 - The physics. Each of the 83 bodies goes the way that it's pushed, and every limb paddles with either key. On level sand, waking a part never adds tumbles, and every grown body walks.
 - Each part does something itself. Every body that has just woken one is dropped on sand and into water beside a twin, which has the same stance and balance but not the part, and they tumble differently in at least one fall. On the smallest body that can have it, each kind of part swims farther, a hand or a foot climbs farther, a neck vaults, and a head breaks a fall.
 - Resting partway along a stretch, or pressing keys at random, doesn't strand the log. Each test run tries some 7,000 runs of keys, from all along every stretch. That's still a sample, so after changing the physics or the routes, also run `stet test site/src/stretch.tests --for 90s`.
-- The page itself: the controls, calling the right rule for each of them and for each frame, and drawing the poses, the terrain and the offers that the rules give it. Where the ghosts stand is only tested too.
+- The page itself: the controls, calling the right rule for each of them and for each frame, and drawing the poses, the terrain and the offers that the rules give it. Where the ghosts stand, and that they can be seen, are only tested too.
+- Tabs share one journey, even one that slept through a save. If two save within a few milliseconds, the later wins.
 
-The sound is tested only for errors. Nobody has listened to it.
+Muting and the chime's notes are tested with a fake speaker, and the real one only for errors. Nobody has listened to it. On a touch screen the first hold is silent, since a browser allows no sound until a finger has lifted.
 
 ## Where the brief was open
 
@@ -51,6 +59,6 @@ The sound is tested only for errors. Nobody has listened to it.
 
 ## The code
 
-In site/src, game.stet, controls.stet and sound.stet hold the page's state, and app.stet and views/ draw it. The other files are plain functions. Start at journey.stet and play.stet for the rules, or at gait.stet and creature.stet for the movement.
+In site/src, game.stet, controls.stet and sound.stet hold the page's state, app.stet and views/ draw it, and speaker.stet plays its notes. The other files are plain functions. Start at journey.stet and play.stet for the rules, or at gait.stet and creature.stet for the movement.
 
 It uses Stet's look, icons, dialog, tooltips, shortcuts and list keys. The two moving keys don't go through widgets/shortcuts, which hears presses but not holds. Hints are written in the sky and not as toasts, since each should last just as long as its cause.
