@@ -98,7 +98,8 @@ fn place_log(along: Journey) {
 }
 
 fn save() {
-  // A frozen tab doesn't hear of saves. If it missed one, that replaces the move that it just made.
+  // A frozen tab doesn't hear of saves. If it missed one, this runs `catch_up` at once, and so that
+  // save replaces the move that was just made.
   @slot.read_again()
   @slot.set(Saved.of(@journey))
 }
