@@ -8,11 +8,6 @@ It's a web page of HTML and SVG, written in Stet. Stet's pages are experimental,
     stet test
     stet prove
 
-## Questions for the owner
-
-- **Should every part be felt on the stretch that it leads to?** For 9 of the 202 ways to wake a part on a body, a hurrying scout tumbles across that stretch within a degree of a twin that has the same balance and not the part. All nine are a two-legged walker's arm, hand or head. The alternative is terrain that they can reach, such as overhangs or deeper water.
-- **Should choosing differently ask first?** It forgets the later checkpoints, with only a line in the sky as a warning. The alternative is a question like Start over's, which would slow down trying other bodies.
-
 ## Playing
 
 - Hold **←** or **→**, **A** or **D**, or a button in a bottom corner. If you're stuck, back up and take a run. Letting go for a moment steadies a body that's about to fall.
@@ -21,6 +16,18 @@ It's a web page of HTML and SVG, written in Stet. Stet's pages are experimental,
 - **R** retries a stretch, **N** starts over, and **M** mutes the sound.
 
 The browser saves the journey at each checkpoint. All its tabs play that one journey, so each goes to wherever another has saved.
+
+## Sea glass
+
+- Each of the last four stretches has three pieces, which the log picks up by touching or passing over them. They're never needed to go on, and change neither the terrain nor how a body moves.
+- A tumble spills what the log carries, except for one piece in each hand. Spilled pieces land just to its left, and can then be picked up again.
+- A body of three to five parts has a gauge, which warns at least half a second before it loses its balance.
+- A crossing earns what the log carries as it arrives. Each stretch keeps its best: the most glass, and then the fewest tumbles. The journey's total is their sum, and is given to the other log.
+- Setting off, retrying and reloading each start with nothing carried, and all three pieces in their first places.
+- The shelf has each grown body that has reached the other log, with the best total that it has had there. All tabs share it, and it outlasts Start over.
+- A journey that was saved before there was glass opens where it was, with none. If it was finished, its body is on the shelf with 0.
+
+Three rules must always hold. No piece is made, lost or counted twice. Every body can bring all three across each stretch that offers them. Nothing that a player does takes a body off the shelf or lowers its best.
 
 ## The rules that it keeps
 
@@ -55,7 +62,8 @@ Muting and the chime's notes are tested with a fake speaker, and the real one on
 
 - There are ten parts, and a journey wakes six. A patch offers whatever can still wake, so it stops offering a neck once there is one. The head is an addition, to give the neck an end as the other limbs have.
 - "Restores that choice" could mean the question or the answer, so going back gives both.
-- "Changes how the body tumbles" happens in two ways. Any part adds balance, and it also pushes on whatever it touches. So on level sand, a part that doesn't reach the ground adds only balance, as do a two-legged walker's arms, neck and head.
+- "Changes how the body tumbles" happens in two ways. Any part adds balance, and it also pushes on whatever it touches. So on level sand, a part that doesn't reach the ground adds only balance, as do a two-legged walker's arms, neck and head. The owner has said that this is fine.
+- Choosing differently forgets the later checkpoints without asking first, as the owner decided.
 
 ## The code
 
