@@ -5,9 +5,13 @@ import ./ground { Ground }
 import ./ticker { Ticker }
 import ./vector { Vector }
 
+// This leaves half a second to let go in, even if a slow frame delays both the warning and the key.
+pub const warning_seconds = 0.7
+
 pub type Attempt {
   pub creature: Creature,
   pub readonly has_begun: Bool = false,
+  pub readonly is_warned: Bool = false,  // The player is being told to let go.
   ticker: Ticker = Ticker(),
   farthest: F64 = 0.0,
   seconds_stuck: F64 = 0.0,
@@ -26,6 +30,7 @@ pub fn Attempt.advance(edit self, ground: Ground, push: Push, seconds: F64) {
     if @has_crossed(ground) { return }
     @creature.step(ground, push)
     @note_progress(push)
+    @watch_balance(push)
   }
 }
 
@@ -49,6 +54,15 @@ fn Attempt.note_progress(edit self, push: Push) {
     @seconds_stuck = 0.0
   }
 }
+
+// For a player who lets go, the warning lasts until the body is quite steady.
+fn Attempt.watch_balance(edit self, push: Push) {
+  is_steadying = @is_warned and push == :neither and not @creature.is_steady()
+  @is_warned = is_steadying or @creature.seconds_to_fall() <= warning_seconds
+}
+
+// A smaller body can hardly help tumbling, and a grown one never loses its balance.
+pub fn Attempt.has_gauge(self) -> Bool { @creature.body.size() is 3..=5 }
 
 pub fn Attempt.has_crossed(self, ground: Ground) -> Bool { @creature.position.x >= ground.length }
 

@@ -129,6 +129,14 @@ fn Creature.keep_balance(edit self, push: Push) {
   @balance = blend(@balance, if @wobble < limit { 1.0 } else { 0.0 }, 10.0 * tick)
 }
 
+// How much of its balance the body has used up, from 0 when it's steady to 1 when it falls.
+pub fn Creature.strain(self) -> F64 { @wobble / @gait.steady_seconds }
+
+// For how much longer a key can be held before the body loses its balance.
+pub fn Creature.seconds_to_fall(self) -> F64 { @gait.steady_seconds - @wobble }
+
+pub fn Creature.is_steady(self) -> Bool { @wobble == 0.0 }
+
 // The same key rolls a body that has lost its balance, and only leans one that hasn't.
 fn Creature.torque(self, slope: F64) -> F64 {
   rolling = rolling_torque * (@drive - @spin / fastest_roll * max(@drive.abs(), 0.3))

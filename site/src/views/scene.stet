@@ -6,6 +6,7 @@ import ../vector { Vector }
 import ./backdrop { Backdrop }
 import ./ending { Ghosts, OtherLog }
 import ./figure { Figure }
+import ./gauge { Gauge }
 import ./puffs { Puff }
 import ./sunlight
 import ./svg
@@ -83,4 +84,5 @@ view Beach() {
   </g>
   for i, x in @checkpoints key i { <sunlight.Patch x={x}/> }
   if @at > 0 and not game.journey.has_arrived { <sunlight.Burst y={-hover_height}/> }
+  if game.attempt.has_gauge() and not game.journey.has_arrived { <Gauge/> }
 }
