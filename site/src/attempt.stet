@@ -1,15 +1,14 @@
 // The player's attempt at one stretch.
 import ./body { Body }
 import ./creature { Creature, Push, tick }
+import ./glass { Glass }
 import ./ground { Ground }
 import ./ticker { Ticker }
 import ./vector { Vector }
 
-// This leaves half a second to let go in, even if a slow frame delays both the warning and the key.
-pub const warning_seconds = 0.7
-
 pub type Attempt {
   pub creature: Creature,
+  pub readonly glass: Glass,
   pub readonly has_begun: Bool = false,
   pub readonly is_warned: Bool = false,  // The player is being told to let go.
   ticker: Ticker = Ticker(),
@@ -17,8 +16,9 @@ pub type Attempt {
   seconds_stuck: F64 = 0.0,
 }
 
-pub fn Attempt.new(body: Body, x: F64 = 0.0) -> Attempt {
-  Attempt { creature: Creature(body, x: x) }
+// `places` is where the stretch's glass lies.
+pub fn Attempt.new(body: Body, x: F64 = 0.0, places: [F64] = []) -> Attempt {
+  Attempt { creature: Creature(body, x: x), glass: Glass(places) }
 }
 
 // Nothing moves before the first key, so the player starts exactly as the scouts did.
@@ -28,10 +28,17 @@ pub fn Attempt.advance(edit self, ground: Ground, push: Push, seconds: F64) {
 
   for _ in 0..@ticker.ticks_in(seconds) {
     if @has_crossed(ground) { return }
-    @creature.step(ground, push)
-    @note_progress(push)
-    @watch_balance(push)
+    @step(ground, push)
   }
+}
+
+fn Attempt.step(edit self, ground: Ground, push: Push) {
+  tumbles = @creature.tumbles
+  @creature.step(ground, push)
+  @glass.step(@creature, ground)
+  if @creature.tumbles > tumbles { @glass.spill(@creature.body.hands) }
+  @note_progress(push)
+  @is_warned = @creature.needs_rest(@is_warned and push == :neither)
 }
 
 // Claims use this to speak of `advance`. To them, the result is none if the physics panics.
@@ -53,12 +60,6 @@ fn Attempt.note_progress(edit self, push: Push) {
     @farthest = @creature.position.x
     @seconds_stuck = 0.0
   }
-}
-
-// For a player who lets go, the warning lasts until the body is quite steady.
-fn Attempt.watch_balance(edit self, push: Push) {
-  is_steadying = @is_warned and push == :neither and not @creature.is_steady()
-  @is_warned = is_steadying or @creature.seconds_to_fall() <= warning_seconds
 }
 
 // A smaller body can hardly help tumbling, and a grown one never loses its balance.

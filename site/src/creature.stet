@@ -121,6 +121,15 @@ pub fn Creature.trunk_angle(self) -> F64 { @tilt + @gait.stance.pitch }
 // Where a limb ends, measured from the middle of the trunk and before its tilt.
 pub fn Creature.tip_of(self, limb: Limb) -> Vector { limb.tip(@stroke, @drive.abs()) }
 
+// Whether the end of a limb touches a circle, which is at `offset` from the middle of the trunk.
+pub fn Creature.has_limb_near(self, offset: Vector, radius: F64) -> Bool {
+  @gait.limbs.any(limb => {
+    touching = radius + limb.tip_radius()
+    offset.x.abs() <= limb.kind.place.abs() + limb.kind.length + touching
+      and (@tip_of(limb).turned(@tilt) - offset).length() <= touching
+  })
+}
+
 // A body stays up for as long as its gait allows, and then goes over once and starts again. Letting
 // go of the keys steadies it.
 fn Creature.keep_balance(edit self, push: Push) {
@@ -132,10 +141,15 @@ fn Creature.keep_balance(edit self, push: Push) {
 // How much of its balance the body has used up, from 0 when it's steady to 1 when it falls.
 pub fn Creature.strain(self) -> F64 { @wobble / @gait.steady_seconds }
 
-// For how much longer a key can be held before the body loses its balance.
-pub fn Creature.seconds_to_fall(self) -> F64 { @gait.steady_seconds - @wobble }
-
 pub fn Creature.is_steady(self) -> Bool { @wobble == 0.0 }
+
+// This leaves half a second to let go in, even if a slow frame delays both the warning and the key.
+pub const warning_seconds = 0.7
+
+// A rest should begin before the body loses its balance, and go on until it's quite steady.
+pub fn Creature.needs_rest(self, is_resting: Bool) -> Bool {
+  @gait.steady_seconds - @wobble <= warning_seconds or (is_resting and not @is_steady())
+}
 
 // The same key rolls a body that has lost its balance, and only leans one that hasn't.
 fn Creature.torque(self, slope: F64) -> F64 {

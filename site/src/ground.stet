@@ -94,6 +94,9 @@ pub fn Ground.level(self, x: F64) -> F64 {
   blend(from.y, to.y, (x - from.x) / spacing)
 }
 
+// The y at which something that floats comes to rest.
+pub fn Ground.surface(self, x: F64) -> F64 { min(@level(x), water_level) }
+
 // The angle of the ground over about a body's length. Uphill to the right is negative.
 pub fn Ground.slope(self, x: F64) -> F64 { (@level(x + 40.0) - @level(x - 40.0)).atan2(80.0) }
 

@@ -1,5 +1,5 @@
 // Shows how close the body is to falling. It's below the log, clear of the words in the sky.
-import ../attempt { warning_seconds }
+import ../creature { warning_seconds }
 import ../game
 import ../vector { Vector }
 import ./svg

@@ -1,0 +1,109 @@
+// The sea glass on one stretch: picking it up, and spilling it. This only ever reads the creature
+// and the ground, so glass can't change how a body moves.
+import ./creature { Creature, ticks_per_second }
+import ./ground { Ground }
+import ./vector { Vector }
+
+// A falling piece keeps pace with the log, so all it needs is how long it has been in the air.
+pub type Piece = lying(x: F64) | falling(ticks: Int) | carried
+
+pub type Glass { pub readonly pieces: List<Piece> }
+  // No piece is ever made or lost. Each is one item of the list, so none can be counted twice.
+  claim every method { @pieces.size == old @pieces.size }
+
+const piece_radius = 10.0
+const flight_ticks = ticks_per_second / 2
+
+// The trunk passes over whatever is this near to its middle.
+const reach = 44.0
+
+pub fn Glass.new(places: [F64]) -> Glass {
+  claim result.pieces.size == places.size and result.carried() == 0
+  claim every n in 0..places.size { identical(result.pieces[n], Piece.lying(places[n])) }
+
+  Glass { pieces: places.map(x => Piece.lying(x)) }
+}
+
+pub fn Glass.carried(self) -> Size {
+  claim result <= @pieces.size
+
+  @pieces.count(piece => piece is :carried)
+}
+
+// Moves on by one tick.
+pub fn Glass.step(edit self, creature: Creature, ground: Ground) {
+  // Nothing is dropped without a tumble, and nothing is picked up before it has landed.
+  claim every n in 0..@pieces.size {
+    match (old @pieces)[n] {
+      :lying(_) => @pieces[n] is :carried or identical(@pieces[n], (old @pieces)[n])
+      :falling(_) => @pieces[n] is not :carried
+      :carried => @pieces[n] is :carried
+    }
+  }
+
+  for n in 0..@pieces.size {
+    @pieces[n] = match @pieces[n] {
+      :lying(x) if picks_up(creature, resting_place(ground, x)) => :carried
+      :falling(ticks) if ticks < flight_ticks => :falling(ticks + 1)
+      :falling(_) => :lying(landing(n, creature, ground))
+      else => continue
+    }
+  }
+}
+
+pub fn Glass.spill(edit self, hands: Size) {
+  claim @carried() == min(old @carried(), hands)
+  claim every n in 0..@pieces.size {
+    identical(@pieces[n], (old @pieces)[n])
+      or ((old @pieces)[n] is :carried and @pieces[n] is :falling(0))
+  }
+
+  var kept = 0
+  for edit piece in @pieces {
+    if piece is not :carried { continue }
+    if kept < hands { kept += 1 } else { piece = :falling(0) }
+  }
+}
+
+// The middle of a piece that lies here, on the ground or afloat.
+pub fn resting_place(ground: Ground, x: F64) -> Vector {
+  Vector(x, ground.surface(x) - 0.7 * piece_radius)
+}
+
+fn picks_up(creature: Creature, place: Vector) -> Bool {
+  offset = place - creature.position
+  offset.x.abs() <= reach or creature.has_limb_near(offset, piece_radius)
+}
+
+// How far to the log's left each piece is thrown.
+fn throw(n: Int) -> F64 { 70.0 + 24.0 * F64(n) }
+
+// The middle of a falling piece.
+pub fn in_flight(n: Int, ticks: Int, log: Vector, ground: Ground) -> Vector {
+  share = F64(ticks) / F64(flight_ticks)
+  arc = Vector(0.0, -240.0 * share * (1.0 - share))
+  log + (resting_place(ground, log.x - throw(n)) - log) * share + arc
+}
+
+// A piece comes down short if the log couldn't get back to it, as when it has tumbled off a ledge.
+// One try could be a lucky bounce, so it takes one that turns at once and one that turns late.
+fn landing(n: Int, creature: Creature, ground: Ground) -> F64 {
+  max(fetchable(n, creature, ground, 0), fetchable(n, creature, ground, ticks_per_second / 3))
+}
+
+// An unseen copy of the log goes on for `delay` ticks, and then turns back for the piece. This is
+// as far along the piece's throw as it can reach.
+fn fetchable(n: Int, take fetcher: Creature, ground: Ground, delay: Int) -> F64 {
+  thrown = fetcher.position.x - throw(n)
+  at_heel = 0.3 * throw(n)  // This is within `reach`, and keeps the pieces apart.
+  var leftmost = fetcher.position.x - at_heel, is_resting = false
+  for _ in 0..delay { fetcher.step(ground, :right) }
+  for _ in 0..5 * ticks_per_second {
+    is_resting = fetcher.needs_rest(is_resting)
+    fetcher.step(ground, if is_resting { :neither } else { :left })
+    leftmost = min(leftmost, fetcher.position.x - at_heel)
+    if leftmost <= thrown { return thrown }
+  }
+
+  leftmost
+}
