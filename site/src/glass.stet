@@ -1,5 +1,6 @@
 // The sea glass on one stretch: picking it up, and spilling it. This only ever reads the creature
 // and the ground, so glass can't change how a body moves.
+import ./body { Body }
 import ./creature { Creature, ticks_per_second }
 import ./ground { Ground }
 import ./vector { Vector }
@@ -16,6 +17,22 @@ const flight_ticks = ticks_per_second / 2
 
 // The trunk passes over whatever is this near to its middle.
 const reach = 44.0
+
+// The last four stretches have glass. A stretch's number is also the size of its body.
+pub const first_stretch = 3
+pub const per_stretch = 3
+pub const per_journey = 12
+
+pub fn offered_on(stretch: Int) -> Size { if stretch >= first_stretch { per_stretch } else { 0 } }
+
+// The pieces span the whole stretch, from the edge of one patch of sunlight to the next. No body
+// needs them any closer together, which stretch.tests shows for every stretch that there is.
+pub fn first_places(body: Body, ground: Ground) -> List<F64> {
+  claim result.size == offered_on(body.size())
+
+  if body.size() < first_stretch { return [] }
+  [120.0, ground.length / 2.0, ground.length - 120.0]
+}
 
 pub fn Glass.new(places: [F64]) -> Glass {
   claim result.pieces.size == places.size and result.carried() == 0

@@ -3,6 +3,7 @@
 import ./attempt { Attempt }
 import ./body { Part }
 import ./creature { Push }
+import ./glass { first_places }
 import ./journey { Journey }
 import ./pose { Pose }
 import ./procession { Procession }
@@ -30,7 +31,9 @@ pub type Play {
 pub fn Play.new(take journey: Journey) -> Play {
   claim identical(result.journey, old journey)
   claim if not result.journey.has_arrived {
-    identical(result.attempt, Attempt(result.journey.body()))
+    body = result.journey.body()
+    places = first_places(body, result.journey.stretch().ground)
+    identical(result.attempt, Attempt(body, places: places))
   }
 
   // After going back, the earlier choice is the one that's eyed.
@@ -39,8 +42,13 @@ pub fn Play.new(take journey: Journey) -> Play {
     result.eyed == part
   }
 
-  x = if journey.has_arrived { journey.stretch().ground.length } else { 0.0 }
-  staged(journey, Attempt(journey.body(), x: x))
+  attempt = if journey.has_arrived {
+    Attempt(journey.body(), x: journey.stretch().ground.length)
+  } else {
+    Attempt(journey.body(), places: first_places(journey.body(), journey.stretch().ground))
+  }
+
+  staged(journey, attempt)
 }
 
 // Opens the choice or the ending, if that's where the journey is.

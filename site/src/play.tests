@@ -34,3 +34,12 @@ test "a part can't be tried on before its limb, between checkpoints or at the en
   play.eye(:hand)
   expect play == before
 }
+
+test "each of the last four stretches begins with three pieces lying, and the others with none" {
+  parts = [Part.leg, :leg, :foot, :foot, :neck, :head]
+  pieces = List.filled_by(7, n => Play(journey_through(parts[..n])).attempt.glass.pieces)
+  expect pieces.map(it => it.size) == [0, 0, 0, 3, 3, 3, 3]
+
+  // Windrow is 2,328 long.
+  expect pieces[3] == [:lying(120.0), :lying(1164.0), :lying(2208.0)]
+}

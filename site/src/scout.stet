@@ -3,6 +3,7 @@
 import ./attempt { Attempt }
 import ./body { Body }
 import ./creature { Push, tick, ticks_per_second }
+import ./glass { first_places }
 import ./ground { Ground }
 
 // A scout holds the right key. When that stops getting it anywhere, it backs up and takes a run.
@@ -35,7 +36,7 @@ fn crosses(body: Body, ground: Ground, pause: Int) -> Bool {
   claim if result { can_be_crossed(body, ground) }
 
   breath = 4 * ticks_per_second
-  var attempt = Attempt(body), scout = Scout()
+  var attempt = Attempt(body, places: first_places(body, ground)), scout = Scout()
   spec var keys: [Push] = []  // The keys that the scout presses are the ones that get across.
   for now in 0..time_limit {
     invariant keys.size == now and identical(played(body, ground, keys), some(attempt))
@@ -68,10 +69,12 @@ pub spec fn can_be_crossed(body: Body, ground: Ground) -> Bool {
 }
 
 spec fn played(body: Body, ground: Ground, keys: [Push]) -> Attempt? {
-  push = keys.last() else return at_start(body)
+  push = keys.last() else return at_start(body, ground)
   before = played(body, ground, keys[..keys.size - 1]) else return none
   before.advanced(ground, push, tick)
 }
 
 // To a proof, an optional result is none if the call panics.
-fn at_start(body: Body) -> Attempt? { Attempt(body) }
+fn at_start(body: Body, ground: Ground) -> Attempt? {
+  Attempt(body, places: first_places(body, ground))
+}

@@ -1,6 +1,8 @@
 import random
+import ./attempt { Attempt }
 import ./body { Part, bodies_of_size, body_of }
 import ./creature { Creature, Push, ticks_per_second }
+import ./glass { first_places }
 import ./routes { way_for }
 import ./scout { Scout }
 
@@ -167,4 +169,63 @@ test "no stretch passes its trial by losing a landform, or over half of one's he
       }
     }
   }
+}
+
+fn setting_off(stretch: Stretch) -> Attempt {
+  Attempt(stretch.body, places: first_places(stretch.body, stretch.ground))
+}
+
+// This player goes by what the page shows, and only changes keys once every `beat` seconds. They
+// let go at a warning, go back for spilled glass, and take a run when they're stuck. A bold one
+// doesn't let go on a climb, which some bodies can only tumble up.
+fn brings_all_three(stretch: Stretch, beat: F64, is_bold: Bool) -> Bool {
+  ground = stretch.ground
+  var attempt = setting_off(stretch), now = 0.0, backs_up_until = 0.0
+  while now < 60.0 and not attempt.has_crossed(ground) {
+    x = attempt.creature.position.x
+    if attempt.is_stuck() { backs_up_until = now + 1.0 }
+    has_spilled = attempt.glass.pieces.any(it => it is :falling(_) or (it is :lying(at) and at < x))
+    presses_on = is_bold and not has_spilled and ground.slope(x + 40.0) < -0.15
+    way = if has_spilled or now < backs_up_until { Push.left } else { Push.right }
+    attempt.advance(ground, if attempt.is_warned and not presses_on { :neither } else { way }, beat)
+    now += beat
+  }
+
+  attempt.has_crossed(ground) and attempt.glass.carried() == 3
+}
+
+// One success could be a lucky bounce, so the same manner has to work at most speeds of reaction.
+test "on every stretch with glass, a player with slow reactions brings all three across" {
+  set_time_limit(120s)
+  beats = [0.2, 0.25, 0.3, 0.35, 0.4]
+  too_hard = stretches_of_size(each(3..=6)).filter(stretch => {
+    [false, true].all(is_bold => beats.count(beat => brings_all_three(stretch, beat, is_bold)) < 4)
+  })
+
+  expect too_hard.map(stretch => (stretch.name, stretch.body)) == []
+}
+
+// Every journey has one of these stretches, so no journey gets all 12 this way.
+test "only holding right never brings all three across a body's first stretch with glass" {
+  set_time_limit(120s)
+  for stretch in stretches_of_size(3) {
+    var attempt = setting_off(stretch)
+    attempt.advance(stretch.ground, :right, 600.0)
+    expect attempt.has_crossed(stretch.ground) and attempt.glass.carried() < 3
+  }
+}
+
+test "on Windrow, letting go at each warning until steady brings all three with no tumble" {
+  stretch = Stretch.pick(body_of([:leg, :leg, :foot]), :dunes)
+  (frame, reaction) = (1.0 / each(10.0, 60.0, 144.0), each(0.0, 0.25, 0.5))
+  var attempt = setting_off(stretch), push = Push.right
+  for _ in 0..10_000 {
+    attempt.advance(stretch.ground, push, frame)
+    if attempt.is_warned == (push == :neither) { continue }
+    attempt.advance(stretch.ground, push, reaction)
+    push = if push == :right { :neither } else { :right }
+  }
+
+  expect stretch.name == "Windrow" and attempt.has_crossed(stretch.ground)
+  expect attempt.glass.carried() == 3 and attempt.creature.tumbles == 0
 }
