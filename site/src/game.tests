@@ -1,7 +1,7 @@
 import json
 import random
 import test_tabs { BrowserTab, css }
-import ./journey { Journey, journey_through }
+import ./journey { Crossing, Journey, journey_through }
 import ./player { cross, open_game, resume }
 import ./saved { Saved }
 
@@ -31,7 +31,7 @@ fn expect_to_show(tab: BrowserTab, model: Journey) {
 test "moves that are spread over three tabs make the journey that they would in one" {
   set_time_limit(5m)
   var rng = random.new(each(1, 2)), model = journey_through([:leg, :arm])
-  model.arrive(3)
+  model.arrive(Crossing { tumbles: 3 })
   tabs = [resume([:leg, :arm], has_arrived: true), open_game(), open_game()]
   for tab in tabs { tab.hide() }
   for _ in 0..10 {
@@ -48,13 +48,14 @@ test "moves that are spread over three tabs make the journey that they would in 
       expect model.wake(model.body().choices()[card])
     } else {
       cross(tab)
-      model.arrive(3)
+      model.arrive(Crossing { tumbles: 3 })
     }
 
-    // The model has no physics, so it knows which stretches were crossed but not their tumbles.
+    // The model has no physics, so it knows which stretches were crossed but not how well.
     stored = save_in(tab) else panic("nothing was saved")
     expect stored.tumbles.size == Saved.of(model).tumbles.size
-    expect stored == Saved { ..Saved.of(model), tumbles: stored.tumbles }
+    expect stored.glass.size == stored.tumbles.size
+    expect stored == Saved { ..Saved.of(model), tumbles: stored.tumbles, glass: stored.glass }
     tab.hide()
   }
 }
@@ -64,7 +65,7 @@ test "a tab that slept through another's save catches up, whatever it does next"
   control = each("Go right", "Wake a foot", "Go to checkpoint 2")
   tab = resume([:leg], has_arrived: control != "Go right")
   var newer = journey_through([:leg, :leg, :arm, :neck])
-  newer.arrive(3)
+  newer.arrive(Crossing { tumbles: 3 })
   tab.store(:local, "journey", json.encode(Saved.of(newer)), is_heard: false)
   if control == "Go right" { cross(tab) } else { tab.click(control) }
   expect save_in(tab) == Saved.of(newer)
@@ -86,5 +87,6 @@ test "the journey goes on if the storage is full, or the save is cleared or dama
   tab.click("Go to checkpoint 1, where a leg woke")
   tab.set_storage_full(false)
   tab.click("Go to checkpoint 2, where a foot woke")
-  expect save_in(tab) == Saved { parts: [:leg, :foot], tumbles: [3, 3], at: 1, has_arrived: true }
+  expect save_in(tab)
+    == Saved { parts: [:leg, :foot], tumbles: [3, 3], glass: [0, 0], at: 1, has_arrived: true }
 }

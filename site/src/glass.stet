@@ -23,7 +23,9 @@ pub const first_stretch = 3
 pub const per_stretch = 3
 pub const per_journey = 12
 
-pub fn offered_on(stretch: Int) -> Size { if stretch >= first_stretch { per_stretch } else { 0 } }
+pub fn offered_on(stretch: Int) -> Size {
+  if stretch >= first_stretch { per_stretch } else { 0 }
+}
 
 // The pieces span the whole stretch, from the edge of one patch of sunlight to the next. No body
 // needs them any closer together, which stretch.tests shows for every stretch that there is.

@@ -1,14 +1,32 @@
 // The rules of the journey: arriving at a checkpoint, waking a part there, and going back to one.
 import ./body { Body, Part, grown_size }
+import ./glass { offered_on }
 import ./routes { way_for }
 import ./scout { can_be_crossed, passes_trial }
 import ./stretch { Stretch }
 
+// What the log carried as it arrived, and how often it tumbled on the way.
+pub data Crossing { glass: Size = 0, tumbles: Size }
+
+fn Crossing.beats(self, other: Crossing) -> Bool {
+  if @glass == other.glass { @tumbles < other.tumbles } else { @glass > other.glass }
+}
+
+// Whether this is whichever of the two has the most glass, and then the fewest tumbles.
+pub spec fn Crossing.is_best_of(self, latest: Crossing, earlier: Crossing?) -> Bool {
+  other = earlier else latest
+  (self == latest or self == other)
+    and @glass == max(latest.glass, other.glass)
+    and (latest.glass < @glass or @tumbles <= latest.tumbles)
+    and (other.glass < @glass or @tumbles <= other.tumbles)
+}
+
 // One body's share of the journey. `woke` is the part that began it, which the bare log's doesn't
-// have. `tumbles` is none until its stretch has been crossed.
-pub data Stage { stretch: Stretch, woke: Part? = none, tumbles: Size? = none }
+// have. `best` is none until its stretch has been crossed.
+pub data Stage { stretch: Stretch, woke: Part? = none, best: Crossing? = none }
 
 pub fn Stage.body(self) -> Body { @stretch.body }
+pub fn Stage.glass(self) -> Int { @best?.glass else 0 }
 
 spec fn Stage.follows(self, earlier: Stage) -> Bool {
   @woke is some(part) and @body().grew_from(earlier.body(), part)
@@ -35,10 +53,12 @@ pub type Journey {
   claim every n in 0..@stages.size { @stages[n].is_on_its_way() }
   // No checkpoint is skipped. Only the last stage can be uncrossed, so all behind the log are
   // reached, and so is the one that it's standing at.
-  claim every n in 0..@stages.size - 1 { @stages[n].tumbles is not none }
-  claim if @has_arrived { @stages[@at].tumbles is not none }
+  claim every n in 0..@stages.size - 1 { @stages[n].best is not none }
+  claim if @has_arrived { @stages[@at].best is not none }
   // There's no checkpoint before the first stretch, so there's no way back onto it.
-  claim if @at == 0 and not @has_arrived { @stages[0].tumbles is none }
+  claim if @at == 0 and not @has_arrived { @stages[0].best is none }
+  // No stretch earns more glass than it has.
+  claim every n in 0..@stages.size { @stages[n].glass() <= offered_on(n) }
 
 pub type Phase = traveling | choosing | ended
 
@@ -63,25 +83,38 @@ pub fn Journey.stretch(self) -> read Stretch {
 }
 
 pub fn Journey.has_reached(self, checkpoint: Int) -> Bool {
-  0 <= checkpoint < @stages.size and @stages[checkpoint].tumbles is not none
+  0 <= checkpoint < @stages.size and @stages[checkpoint].best is not none
 }
 
 pub fn Journey.choice_at(self, checkpoint: Int) -> Part? {
   if 0 <= checkpoint < @stages.size - 1 { @stages[checkpoint + 1].woke } else { none }
 }
 
-pub fn Journey.arrive(edit self, tumbles: Size) {
+// After going back, this still counts the later stretches, until a different choice forgets them.
+pub fn Journey.total(self) -> Int {
+  claim 0 <= result <= 12
+
+  @stages.sum(stage => stage.glass())
+}
+
+pub fn Journey.arrive(edit self, crossing: Crossing) {
+  proved require crossing.glass <= offered_on(@at)
   claim @has_arrived and @at == old @at and @has_reached(@at)
 
-  // This stage gets its tumbles, and nothing else changes in any stage.
+  // This stage keeps its best crossing, and nothing else changes in any stage.
   claim @stages.size == old @stages.size
-  claim identical(@stages[@at], Stage { ..(old @stages)[@at], tumbles })
+  claim @stages[@at].best is some(best) and best.is_best_of(crossing, (old @stages)[@at].best)
+  claim identical(@stages[@at], Stage { ..(old @stages)[@at], best: @stages[@at].best })
   claim every n in 0..@stages.size { n == @at or identical(@stages[n], (old @stages)[n]) }
 
   // No other checkpoint is reached or forgotten.
   claim every n: Int { @has_reached(n) == (n == @at or (old self).has_reached(n)) }
 
-  @stages[@at].tumbles = tumbles
+  // Trying a stretch again never costs the player any glass.
+  claim @total() >= old @total()
+
+  earlier = @stages[@at].best else crossing
+  @stages[@at].best = if crossing.beats(earlier) { crossing } else { earlier }
   @has_arrived = true
 }
 

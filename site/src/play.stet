@@ -3,8 +3,8 @@
 import ./attempt { Attempt }
 import ./body { Part }
 import ./creature { Push }
-import ./glass { first_places }
-import ./journey { Journey }
+import ./glass { first_places, offered_on }
+import ./journey { Crossing, Journey }
 import ./pose { Pose }
 import ./procession { Procession }
 
@@ -20,6 +20,8 @@ pub type Play {
     none => @attempt.creature.body == @journey.body()
     some(part) => @attempt.creature.body.grew_from(@journey.body(), part)
   }
+  // On the way, each of the stretch's pieces is lying, falling or carried, and there are no others.
+  claim if not @journey.has_arrived { @attempt.glass.pieces.size == offered_on(@journey.at) }
   // The ghosts are the journey's, and they only come at its end.
   claim if @journey.phase() == :ended {
     @procession.bodies() == @journey.ghosts()
@@ -92,9 +94,11 @@ pub fn Play.arrive(edit self) -> Bool {
       and @attempt.creature.position.x >= @journey.stretch().ground.length)
   claim if not result { identical(self, old self) }
   claim if result {
+    crossing = old Crossing { glass: @attempt.glass.carried(), tumbles: @attempt.creature.tumbles }
     @journey.has_arrived
       and @journey.at == old @journey.at
-      and @journey.stages[@journey.at].tumbles == old @attempt.creature.tumbles
+      and @journey.stages[@journey.at].best is some(best)
+      and best.is_best_of(crossing, old @journey.stages[@journey.at].best)
   }
 
   claim @journey.stages.size == old @journey.stages.size
@@ -104,7 +108,7 @@ pub fn Play.arrive(edit self) -> Bool {
 
   if @journey.has_arrived or not @attempt.has_crossed(@journey.stretch().ground) { return false }
   var journey = @journey
-  journey.arrive(@attempt.creature.tumbles)
+  journey.arrive(Crossing { glass: @attempt.glass.carried(), tumbles: @attempt.creature.tumbles })
   self = staged(journey, @attempt)
   true
 }

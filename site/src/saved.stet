@@ -2,25 +2,32 @@
 // rules again, so a damaged save can't make a body or a stretch that the rules wouldn't.
 import json { Json }
 import ./body { Part }
-import ./journey { Journey, Stage }
+import ./glass { offered_on }
+import ./journey { Crossing, Journey, Stage }
 
 part proofs/saved
 
 pub data Saved {
   parts: List<Part> = [],
   tumbles: List<Size> = [],
+  glass: List<Size> = [],
   at: Size = 0,
   has_arrived: Bool = false,
 }
 
 pub Saved is Json
 
-// Whether this has that journey's choices and tumbles, and no others.
+// A save from before there was glass has tumbles alone.
+fn Saved.best(self, n: Int) -> Crossing? {
+  Crossing { glass: @glass.get(n) else 0, tumbles: try @tumbles.get(n) }
+}
+
+// Whether this has that journey's choices and best crossings, and no others.
 spec fn Saved.has_stages_of(self, journey: Journey) -> Bool {
   @parts.size == journey.stages.size - 1
     and @tumbles.size <= journey.stages.size
     and (every n in 0..@parts.size { journey.stages[n + 1].woke == @parts[n] })
-    and every n in 0..journey.stages.size { journey.stages[n].tumbles == @tumbles.get(n) }
+    and every n in 0..journey.stages.size { journey.stages[n].best == @best(n) }
 }
 
 spec fn Saved.describes(self, journey: Journey) -> Bool {
@@ -31,10 +38,12 @@ pub fn Saved.of(journey: Journey) -> Saved {
   claim result.describes(journey)
 
   proof parts_line_up(journey.stages)
-  proof tumbles_line_up(journey.stages)
+  proof bests_line_up(journey.stages)
+  bests = journey.stages.filter_map(stage => stage.best)
   Saved {
     parts: journey.stages.filter_map(stage => stage.woke),
-    tumbles: journey.stages.filter_map(stage => stage.tumbles),
+    tumbles: bests.map(best => best.tumbles),
+    glass: bests.map(best => best.glass),
     at: journey.at,
     has_arrived: journey.has_arrived,
   }
@@ -63,16 +72,18 @@ fn Saved.replay(self) -> Journey {
   }
 
   var journey = Journey()
-  for n, tumbles in @tumbles {
+  for n in 0..@tumbles.size {
     invariant journey.at == n and journey.stages.size == n + 1 and not journey.has_arrived
-    invariant journey.stages[n].tumbles is none and n <= @parts.size
+    invariant journey.stages[n].best is none and n <= @parts.size
     invariant every k in 0..n { journey.stages[k + 1].woke == @parts[k] }
-    invariant every k in 0..n { journey.stages[k].tumbles == @tumbles[k] }
+    invariant every k in 0..n { journey.stages[k].best == @best(k) }
     invariant every original: Journey {
       if @has_stages_of(original) { journey.body() == original.stages[n].body() }
     }
 
-    journey.arrive(tumbles)
+    best = @best(n) else break
+    if best.glass > offered_on(n) { break }
+    journey.arrive(best)
     if not journey.wake(@parts.get(n) else break) { break }
   }
 

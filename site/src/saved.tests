@@ -2,7 +2,8 @@ import ./body { body_of }
 import ./journey { journey_through }
 
 type Checkpoint = Int where 0 <= it <= 6
-type Move = arrive(u8) | wake(Part) | arrive_and_wake(Part) | return_to(Checkpoint)
+type Pieces = Int where 0 <= it <= 3
+type Move = arrive(Pieces, u8) | wake(Part) | arrive_and_wake(Part) | return_to(Checkpoint)
 type Moves = List<Move> where it.size <= 12
 
 test "any journey comes back just as it was saved" (moves: Moves) {
@@ -10,10 +11,12 @@ test "any journey comes back just as it was saved" (moves: Moves) {
   var journey = journey_through([:leg, :arm])
   for move in moves {
     match move {
-      :arrive(tumbles) => journey.arrive(tumbles)
+      :arrive(pieces, tumbles) => {
+        journey.arrive(Crossing { glass: if journey.at < 3 { 0 } else { pieces }, tumbles })
+      }
       :wake(part) => _ = journey.wake(part)
       :arrive_and_wake(part) => {
-        journey.arrive(1)
+        journey.arrive(Crossing { tumbles: 1 })
         _ = journey.wake(part)
       }
       :return_to(checkpoint) => _ = journey.return_to(checkpoint)
@@ -36,4 +39,18 @@ test "a save with a hand before its arm stops at that checkpoint" {
 
 test "a save can't skip ahead" {
   expect Saved { parts: [:leg], at: 6, has_arrived: each(true, false) }.restore() == Journey()
+}
+
+test "a save from before there was glass keeps its tumbles, and has none" {
+  text = `{"parts":["leg","leg","foot","foot"],"tumbles":[9,7,5,3],"at":4,"has_arrived":false}`
+  journey = json.decode<Saved>(text).restore()
+  expect journey.at == 4 and journey.total() == 0
+  expect journey.stages.map(stage => stage.best?.tumbles) == [9, 7, 5, 3, none]
+}
+
+test "a save with more glass than a stretch has stops at that stretch" {
+  saved = Saved { parts: [:leg, :leg, :foot], tumbles: [1, 1, 1, 1], at: 3, has_arrived: true }
+  expect Saved { ..saved, glass: [0, 0, 0, 3] }.restore().total() == 3
+  expect not Saved { ..saved, glass: [0, 0, 0, 4] }.restore().has_reached(3)
+  expect not Saved { ..saved, glass: [0, 0, 1, 3] }.restore().has_reached(2)
 }

@@ -12,14 +12,14 @@ proof fn parts_line_up(stages: [Stage]) {
   if stages.size > 1 { parts_line_up(stages[..stages.size - 1]) }
 }
 
-proof fn tumbles_line_up(stages: [Stage]) {
-  require every n in 0..stages.size - 1 { stages[n].tumbles is not none }
+proof fn bests_line_up(stages: [Stage]) {
+  require every n in 0..stages.size - 1 { stages[n].best is not none }
 
-  spec tumbles = stages.filter_map(stage => stage.tumbles)
-  claim tumbles.size <= stages.size
-  claim every n in 0..stages.size { stages[n].tumbles == tumbles.get(n) }
+  spec bests = stages.filter_map(stage => stage.best)
+  claim bests.size <= stages.size
+  claim every n in 0..stages.size { stages[n].best == bests.get(n) }
 
-  if stages.size > 0 { tumbles_line_up(stages[..stages.size - 1]) }
+  if stages.size > 0 { bests_line_up(stages[..stages.size - 1]) }
 }
 
 proof fn a_save_describes_one_journey(saved: Saved, one: Journey, other: Journey) {

@@ -45,8 +45,8 @@ view Memory(stage: Stage) {
     <span class="picture"><Portrait body={stage.body()} newest={stage.woke}/></span>
     <strong>{words.gait_name(stage.body())}</strong>
     <span class="place">{stage.stretch.name}</span>
-    if stage.tumbles is some(tumbles) {
-      <span class="tumbles">{tumbles.with_noun("tumble", "tumbles")}</span>
+    if stage.best is some(best) {
+      <span class="tumbles">{best.tumbles.with_noun("tumble", "tumbles")}</span>
     }
   </li>
 }
