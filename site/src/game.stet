@@ -117,6 +117,8 @@ fn camera_target() -> Vector {
   if @journey.phase() == :ended { return Vector(@ground.length + meeting_gap / 2.0, -56.0) }
   if @journey.has_arrived { return Vector(@ground.length, 0.0) }
 
+  // It looks back at spilled glass, which would otherwise land off the edge of a phone's screen.
   x = @attempt.position().x
-  Vector(x + look_ahead, 0.75 * min(@ground.level(x), 40.0))
+  lead = if @attempt.glass.has_spilled_near(x) { -80.0 } else { look_ahead }
+  Vector(x + lead, 0.75 * min(@ground.level(x), 40.0))
 }

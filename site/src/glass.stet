@@ -49,6 +49,11 @@ pub fn Glass.carried(self) -> Size {
   @pieces.count(piece => piece is :carried)
 }
 
+// Whether a spilled piece is in the air, or lies a little way behind a log that's at `x`.
+pub fn Glass.has_spilled_near(self, x: F64) -> Bool {
+  @pieces.any(piece => piece is :falling(_) or (piece is :lying(at) and x - 260.0 < at < x))
+}
+
 // Moves on by one tick.
 pub fn Glass.step(edit self, creature: Creature, ground: Ground) {
   // Nothing is dropped without a tumble, and nothing is picked up before it has landed.
@@ -63,8 +68,7 @@ pub fn Glass.step(edit self, creature: Creature, ground: Ground) {
   for n in 0..@pieces.size {
     @pieces[n] = match @pieces[n] {
       :lying(x) if picks_up(creature, resting_place(ground, x)) => :carried
-      :falling(ticks) if ticks < flight_ticks => :falling(ticks + 1)
-      :falling(_) => :lying(landing(n, creature, ground))
+      :falling(ticks) => fall(n, ticks + 1, creature, ground)
       else => continue
     }
   }
@@ -97,17 +101,23 @@ fn picks_up(creature: Creature, place: Vector) -> Bool {
 // How far to the log's left each piece is thrown.
 fn throw(n: Int) -> F64 { 70.0 + 24.0 * F64(n) }
 
-// The middle of a falling piece.
+// The middle of a falling piece. After its first flight, it's bouncing along behind the log.
 pub fn in_flight(n: Int, ticks: Int, log: Vector, ground: Ground) -> Vector {
-  share = F64(ticks) / F64(flight_ticks)
+  below = resting_place(ground, log.x - throw(n))
+  share = F64(ticks % flight_ticks) / F64(flight_ticks)
   arc = Vector(0.0, -240.0 * share * (1.0 - share))
-  log + (resting_place(ground, log.x - throw(n)) - log) * share + arc
+  if ticks < flight_ticks { log + (below - log) * share + arc } else { below + arc / 2.0 }
 }
 
-// A piece comes down short if the log couldn't get back to it, as when it has tumbled off a ledge.
-// One try could be a lucky bounce, so it takes one that turns at once and one that turns late.
-fn landing(n: Int, creature: Creature, ground: Ground) -> F64 {
-  max(fetchable(n, creature, ground, 0), fetchable(n, creature, ground, ticks_per_second / 3))
+// A piece only comes to rest where the log can get back to it. Elsewhere, as on a ledge that the
+// log has tumbled off, it bounces on after the log, or comes down short if that has stopped.
+fn fall(n: Int, ticks: Int, creature: Creature, ground: Ground) -> Piece {
+  if ticks % flight_ticks != 0 { return :falling(ticks) }
+
+  // One try could be lucky, so it takes one that turns back at once and one that turns late.
+  x = max(fetchable(n, creature, ground, 0), fetchable(n, creature, ground, ticks_per_second / 3))
+  is_short = x > creature.position.x - throw(n)
+  if is_short and creature.velocity.x > 40.0 { :falling(ticks) } else { :lying(x) }
 }
 
 // An unseen copy of the log goes on for `delay` ticks, and then turns back for the piece. This is
@@ -117,7 +127,7 @@ fn fetchable(n: Int, take fetcher: Creature, ground: Ground, delay: Int) -> F64 
   at_heel = 0.3 * throw(n)  // This is within `reach`, and keeps the pieces apart.
   var leftmost = fetcher.position.x - at_heel, is_resting = false
   for _ in 0..delay { fetcher.step(ground, :right) }
-  for _ in 0..5 * ticks_per_second {
+  for _ in 0..15 * ticks_per_second {
     is_resting = fetcher.needs_rest(is_resting)
     fetcher.step(ground, if is_resting { :neither } else { :left })
     leftmost = min(leftmost, fetcher.position.x - at_heel)

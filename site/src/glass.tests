@@ -12,6 +12,8 @@ fn lying(attempt: Attempt) -> List<F64> {
   attempt.glass.pieces.filter_map(piece => if piece is :lying(x) { some(x) } else { none })
 }
 
+fn is_any_falling(attempt: Attempt) -> Bool { attempt.glass.pieces.any(it => it is :falling(_)) }
+
 // Goes back for spilled glass, and lets go at each warning.
 fn fetch(edit attempt: Attempt, ground: Ground, wanted: Int) {
   for _ in 0..200 {
@@ -124,19 +126,22 @@ fn spills_along(stretch: Stretch) -> List<Attempt> {
 
 test "all along every stretch, spilled glass lands just to the left, and can be fetched" {
   set_time_limit(120s)
+  push = each(Push.all)
   var lost = List<(Text, F64)>()
   for stretch in stretches_of_size(each(3..=5)) {
     for spill in spills_along(stretch) {
       var attempt = copy spill
       expect attempt.glass.carried() == stretch.body.hands
-      for _ in 0..=60 { attempt.advance(stretch.ground, :right, tick) }
-      if attempt.has_crossed(stretch.ground) { continue }
+      while is_any_falling(attempt) and not attempt.has_crossed(stretch.ground) {
+        earlier = lying(attempt)
+        attempt.advance(stretch.ground, push, tick)
+        x = attempt.creature.position.x
+        expect lying(attempt).all(it => earlier.has(it) or x - 119.0 < it < x)
+      }
 
-      x = attempt.creature.position.x
-      expect lying(attempt).count(it => x - 119.0 < it < x) == 3 - stretch.body.hands
       fetch(edit attempt, stretch.ground, 3)
       is_over = attempt.glass.carried() == 3 or attempt.has_crossed(stretch.ground)
-      if not is_over { lost.push((stretch.name, x)) }
+      if not is_over { lost.push((stretch.name, spill.creature.position.x)) }
     }
   }
 

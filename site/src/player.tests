@@ -61,3 +61,21 @@ pub fn resume(parts: [Part], has_arrived: Bool = false) -> BrowserTab {
   tab.set_frame_rate(10)
   tab
 }
+
+// How many pieces of glass are drawn lying, falling and carried.
+pub fn glass_drawn(tab: BrowserTab) -> List<Int> {
+  ["lying", "falling", "carried"].map(state => tab.count(css(".scene .{state} .shard")))
+}
+
+// Holds a key, and at each warning lets go until steady.
+pub fn go_carefully(tab: BrowserTab, key: Str, is_done: fn() -> Bool) {
+  for _ in 0..40 {
+    tab.key_down(key)
+    _ = becomes_true(40s, () => is_done() or tab.is_visible("Let go!"))
+    tab.key_up(key)
+    _ = becomes_true(2s, () => is_done() or tab.is_visible("Steady"))
+    if is_done() { return }
+  }
+
+  panic("the log didn't get there")
+}

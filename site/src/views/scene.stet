@@ -8,6 +8,7 @@ import ./ending { Ghosts, OtherLog }
 import ./figure { Figure }
 import ./gauge { Gauge }
 import ./puffs { Puff }
+import ./sea_glass { StretchGlass }
 import ./sunlight
 import ./svg
 import ./terrain { Terrain }
@@ -84,5 +85,8 @@ view Beach() {
   </g>
   for i, x in @checkpoints key i { <sunlight.Patch x={x}/> }
   if @at > 0 and not game.journey.has_arrived { <sunlight.Burst y={-hover_height}/> }
-  if game.attempt.has_gauge() and not game.journey.has_arrived { <Gauge/> }
+  if not game.journey.has_arrived {
+    if game.attempt.has_gauge() { <Gauge/> }
+    <StretchGlass/>
+  }
 }
