@@ -10,6 +10,7 @@ import ./views/choice { Choice }
 import ./views/ending { Ending }
 import ./views/paddles { Paddle }
 import ./views/scene { Scene }
+import ./views/sea_glass { Tally }
 import ./views/toolbar { Toolbar }
 import ./views/trail { Trail }
 
@@ -33,6 +34,7 @@ view Page() {
   >
     <Scene/>
     <Trail/>
+    <Tally/>
     <Toolbar/>
     <Caption/>
     match game.journey.phase() {

@@ -54,7 +54,10 @@ pub fn offers(tab: BrowserTab) -> List<Text> { tab.texts(css(".offer strong")) }
 // Opens a saved game that has just woken the last of these parts, or has crossed the stretch after.
 pub fn resume(parts: [Part], has_arrived: Bool = false) -> BrowserTab {
   crossed = if has_arrived { parts.size + 1 } else { parts.size }
-  saved = Saved { parts, tumbles: List.filled(crossed, Size(3)), at: parts.size, has_arrived }
+  open_saved(Saved { parts, tumbles: List.filled(crossed, Size(3)), at: parts.size, has_arrived })
+}
+
+pub fn open_saved(saved: Saved) -> BrowserTab {
   tab = open_game()
   tab.store(:local, "journey", json.encode(saved))
   tab.reload()

@@ -20,6 +20,8 @@ pub table promise(part: Part, count: Int) -> Str {
   :head | _ => "Sees far, and is good to roll on."
 }
 
+pub fn pieces(count: Int, out_of: Int) -> Text { "{count} of {out_of} pieces of sea glass" }
+
 // Says how a body gets about.
 pub fn gait_name(body: Body) -> Str {
   name_for(stance_of(body), body.arms + body.legs, body.size())

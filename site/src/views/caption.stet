@@ -1,5 +1,6 @@
 // The few words in the sky that say what's happening, and what to do about it.
 import ../game
+import ../glass
 import ../words
 
 data Lines { heading: Text, detail: Text }
@@ -12,9 +13,15 @@ live lines: Lines? = match game.journey.phase() {
 
 fn at_checkpoint() -> Lines {
   heading = "A patch of sunlight"
+  opening = if game.journey.at + 1 == glass.first_stretch {
+    "Sea glass lies ahead, to take as a gift."
+  } else {
+    "It's warm enough to wake one part."
+  }
+
   earlier = game.journey.choice_at(game.journey.at) else return Lines {
     heading,
-    detail: "It's warm enough to wake one part. Pick a card, or use ← → and Enter.",
+    detail: "{opening} Pick a card, or use ← → and Enter.",
   }
 
   name = words.part_name(game.journey.body().waking(earlier), earlier)
@@ -32,7 +39,17 @@ fn before_setting_off() -> Lines {
     }
   }
 
-  advice = if game.journey.at is 3 | 4 {
+  // A journey that was saved before there was glass may meet it on a later stretch.
+  is_new_to_glass = game.attempt.has_gauge() and game.journey.total() == 0
+  if game.journey.at == glass.first_stretch or is_new_to_glass {
+    return Lines {
+      heading: game.journey.stretch().name,
+      detail: "{words.gait_name(game.journey.body())} now. Pick up sea glass for the other log. "
+        + "A tumble spills it, so let go when the gauge warns you.",
+    }
+  }
+
+  advice = if game.journey.at == 4 {
     "Let go now and then to keep your balance."
   } else {
     "Hold → to go on."

@@ -22,6 +22,7 @@
 .picture { width: 100%; height: 5rem }
 strong { font: 600 1.1rem/1.25 var(--font-heading) }
 .promise { display: block; font-size: .78rem; color: #6b574a }
+.knack { display: block; font-size: .78rem; font-weight: 600; color: #17694f }
 .way { display: inline-block; margin-top: .35rem; padding: .05rem .55rem; border-radius: 1rem; font-size: .75rem }
 .dunes { background: #f7e2b0 }
 .rocks { background: #dcdee8 }
@@ -35,6 +36,7 @@ mark { position: absolute; top: -.7rem; padding: .05rem .6rem; border-radius: 1r
   .picture { height: 3.5rem }
   .promise { display: none }
   strong { font-size: .85rem }
+  .knack { font-size: .68rem; line-height: 1.1 }
   .way { padding: .1rem .3rem; border-radius: .5rem; font-size: .68rem; line-height: 1.2 }
 }
 

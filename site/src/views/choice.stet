@@ -38,6 +38,7 @@ view Card(part: Part, was_chosen: Bool) {
     <strong>{@title}</strong>
     <span id="about-{part.name}">
       <span class="promise">{words.promise(part, @body.count(part))}</span>
+      if part == :hand { <span class="knack">"Holds glass"</span> }
       <span class="way {way_for(part).name}">"On to {way_for(part).title}"</span>
     </span>
   </button>

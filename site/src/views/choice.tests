@@ -131,3 +131,12 @@ test "on any screen, taps that go on where the paddles were change nothing as th
     wait(200ms)
   }
 }
+
+test "just the hand's card says that it holds glass, on a phone too" {
+  tab = resume([:leg, :arm, :neck], has_arrived: true)
+  (width, height) = each((1280, 800), (320, 568), (568, 320))
+  tab.resize(width, height)
+  wait(1s)
+  expect tab.is_visible("Holds glass") and tab.count(css(".knack")) == 1
+  expect tab.bounding_box(css(".knack")).overlaps(tab.bounding_box("Wake a hand"))
+}

@@ -44,3 +44,30 @@ pub view Shard(n: Int) {
     <path class="gleam" d="M -6 0 Q -4 -4 0 -5"/>
   </g>
 }
+
+// A row of places for pieces, of which the first `filled` have one.
+pub view Pips(filled: Int, of: Int = glass.per_stretch) {
+  <svg class="pips" viewBox="-13 -13 {26 * of} 26" aria-hidden="true">
+    for n in 0..of {
+      <g transform="translate({26 * n} 0)">
+        if n < filled { <Shard n={n}/> } else { <circle class="hollow" r="6"/> }
+      </g>
+    }
+  </svg>
+}
+
+// What's been earned, and apart from that what's carried. It shows once a stretch has had glass.
+pub view Tally() {
+  live carried = game.attempt.glass.carried()
+
+  if game.journey.stages.size > glass.first_stretch {
+    <div class="tally" role="status" aria-label="Sea glass">
+      <p class="total">
+        <Pips filled={1} of={1}/>"Total {game.journey.total()} of {glass.per_journey}"
+      </p>
+      if game.journey.at >= glass.first_stretch and not game.journey.has_arrived {
+        <p class="carrying">"Carrying {@carried}"</p>
+      }
+    </div>
+  }
+}

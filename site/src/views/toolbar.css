@@ -14,7 +14,7 @@ button:enabled:hover { background: #fff }
 button:disabled { opacity: .45 }
 
 /* In a narrow window the trail takes the whole top row. */
-@media (width < 930px) {
+@media (width < 1020px) {
   .toolbar { top: 4.1rem; right: .5rem }
   button { width: 2.25rem; height: 2.25rem }
 }

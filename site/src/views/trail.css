@@ -16,5 +16,12 @@ button:enabled:hover, [aria-current="step"] { background: #fff; box-shadow: 0 0 
 button:disabled { opacity: .4 }
 button.other-log { --wood: var(--other-wood); opacity: 1; scale: -1 1 }
 
-.track { flex: 1; height: 3px; margin: 0 2px; border-radius: 2px; background: #4d382b26 }
+.track { position: relative; flex: 1; height: 3px; margin: 0 2px; border-radius: 2px; background: #4d382b26 }
 .track span { display: block; height: 100%; border-radius: inherit; background: #c97d14 }
+.earned { position: absolute; top: .3rem; left: 50%; width: max-content; translate: -50% 0; font-size: .75rem }
+
+/* Here the stops almost touch, so the glass goes below them. */
+@media (width < 600px) {
+  nav:has(.earned) { padding-bottom: .7rem; border-radius: 1.2rem }
+  .earned { top: min(1.25rem, 4.5vw); font-size: .6rem }
+}

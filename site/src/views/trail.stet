@@ -2,17 +2,29 @@
 import icons { Icon }
 import ../body { Body, grown_size }
 import ../game
+import ../glass
 import ../words
 import ./figure { Portrait }
+import ./sea_glass { Pips }
 
 pub view Trail() {
   <nav aria-label="Checkpoints">
     <span class="stop"><Portrait body={Body.bare()}/></span>
     for checkpoint in 0..=grown_size {
-      <span class="track"><span style.width="{percent_crossed(checkpoint)}%"></span></span>
+      <Track stage={checkpoint}/>
       <Stop checkpoint={checkpoint}/>
     }
   </nav>
+}
+
+view Track(stage: Int) {
+  <div class="track">
+    <span style.width="{percent_crossed(stage)}%"></span>
+    if stage >= glass.first_stretch and game.journey.stages.get(stage) is some(found) {
+      name = "{found.stretch.name}: {words.pieces(found.glass(), glass.per_stretch)}"
+      <div class="earned" role="img" aria-label={name} data-tip={name}><Pips filled={found.glass()}/></div>
+    }
+  </div>
 }
 
 live percent_along = (100.0 * game.pose.position.x / game.ground.length).to_int_clamped(0, 100)
