@@ -4,7 +4,8 @@ import json { Json }
 pub type Part = arm | hand | leg | foot | neck | head
 pub Part is Json
 
-// Other files can only get a Body from `bare` and `waking`, so no other kind of body can exist.
+// Other files can only get a Body from `bare` and `waking`, or from a save that keeps these claims,
+// so no other kind of body can exist.
 pub type Body {
   pub readonly arms: Int = 0,
   pub readonly hands: Int = 0,
@@ -17,6 +18,8 @@ pub type Body {
   claim 0 <= @hands <= @arms <= 2
   claim 0 <= @feet <= @legs <= 2
   claim 0 <= @heads <= @necks <= 1
+
+pub Body is Json
 
 pub fn Body.bare() -> Body {
   claim result.size() == 0
@@ -75,6 +78,20 @@ pub fn Body.waking(self, part: Part) -> Body {
     :neck => Body { ..self, necks: @necks + 1 }
     :head => Body { ..self, heads: @heads + 1 }
   }
+}
+
+// Every body of this size that some run of choices leads to.
+pub fn bodies_of_size(size: Int) -> List<Body> {
+  if size == 0 { return [Body.bare()] }
+
+  var bodies = List<Body>()
+  for smaller in bodies_of_size(size - 1) {
+    for part in smaller.choices() {
+      if not bodies.has(smaller.waking(part)) { bodies.push(smaller.waking(part)) }
+    }
+  }
+
+  bodies
 }
 
 // A journey wakes six of the ten parts, so that two players seldom end with the same body.

@@ -4,20 +4,6 @@ pub fn body_of(parts: [Part]) -> Body {
   body
 }
 
-// Every body of this size that some run of choices leads to.
-pub fn bodies_of_size(size: Int) -> List<Body> {
-  if size == 0 { return [Body.bare()] }
-
-  var bodies = List<Body>()
-  for smaller in bodies_of_size(size - 1) {
-    for part in smaller.choices() {
-      if not bodies.has(smaller.waking(part)) { bodies.push(smaller.waking(part)) }
-    }
-  }
-
-  bodies
-}
-
 pub fn every_body() -> List<Body> {
   var bodies = List<Body>()
   for size in 0..=grown_size { bodies.append(bodies_of_size(size)) }

@@ -19,10 +19,8 @@ fn at_checkpoint() -> Lines {
     "It's warm enough to wake one part."
   }
 
-  earlier = game.journey.choice_at(game.journey.at) else return Lines {
-    heading,
-    detail: "{opening} Pick a card, or use ← → and Enter.",
-  }
+  earlier = game.journey.choice_at(game.journey.at)
+    else return Lines { heading, detail: "{opening} Pick a card, or use ← → and Enter." }
 
   name = words.part_name(game.journey.body().waking(earlier), earlier)
   Lines {

@@ -22,7 +22,9 @@ view Track(stage: Int) {
     <span style.width="{percent_crossed(stage)}%"></span>
     if stage >= glass.first_stretch and game.journey.stages.get(stage) is some(found) {
       name = "{found.stretch.name}: {words.pieces(found.glass(), glass.per_stretch)}"
-      <div class="earned" role="img" aria-label={name} data-tip={name}><Pips filled={found.glass()}/></div>
+      <div class="earned" role="img" aria-label={name} data-tip={name}>
+        <Pips filled={found.glass()}/>
+      </div>
     }
   </div>
 }

@@ -1,0 +1,26 @@
+import ./body { Part, body_of }
+import ./journey { finished, journey_through }
+
+const walker = [Part.leg, :leg, :foot, :foot, :neck, :head]
+
+test "a body keeps its best total, whatever order its parts woke in" {
+  var shelf = Shelf()
+  expect shelf.found() == 0 and shelf.record(body_of(walker), 9) == :new_body
+
+  again = body_of([:neck, :head, :leg, :foot, :leg, :foot])
+  expect shelf.record(again, each(7, 9)) is none and shelf.best(again) == 9
+  expect shelf.record(again, 10) == :new_best and shelf.found() == 1
+}
+
+test "only a finished journey is shelved, and its glass only counts at the ending" {
+  expect finish_of(journey_through(walker)) is none
+  var journey = finished(walker, [3, 1, 2, 3])
+  expect finish_of(journey) == (body_of(walker), 9)
+  expect journey.return_to(1) and finish_of(journey) == (body_of(walker), 0)
+}
+
+test "a full shelf comes back from JSON" {
+  var shelf = Shelf()
+  for n, body in grown_bodies { expect shelf.record(body, n % 13) == :new_body }
+  expect shelf.found() == 19 and json.decode<Shelf>(json.encode(shelf)) == shelf
+}
