@@ -11,6 +11,7 @@ import ./views/ending { Ending }
 import ./views/paddles { Paddle }
 import ./views/scene { Scene }
 import ./views/sea_glass { Tally }
+import ./views/shelf_dialog { ShelfDialog }
 import ./views/toolbar { Toolbar }
 import ./views/trail { Trail }
 
@@ -45,6 +46,7 @@ view Page() {
       :choosing => <Choice key={game.journey.at}/>
       :ended => <Ending/>
     }
+    if game.is_shelf_open { <ShelfDialog/> }
     <dialog.ConfirmDialog/>
     <tooltips.Tooltips/>
   </main>

@@ -2,6 +2,7 @@
 import storage
 import ./body { Part }
 import ./controls
+import ./finds
 import ./journey { Journey }
 import ./knocks { Knocks }
 import ./play { Play }
@@ -13,6 +14,9 @@ live slot = storage.slot("journey", Saved {}, on.outside_change: catch_up())
 
 var play = Play(@slot.value.restore())
 pub var knocks = Knocks()
+
+// Play waits while this is true.
+pub var is_shelf_open = false
 
 // The place that the picture is centered on, measured from the start of this stretch.
 pub var camera = Vector(look_ahead, 0.0)
@@ -31,13 +35,14 @@ const look_ahead = 110.0
 pub const meeting_gap = 150.0
 
 task animate {
+  finds.shelve(@journey)  // It may have been finished before there was a shelf.
   @camera = camera_target()
   var last_frame = await Window.next_frame()
   loop {
     now = await Window.next_frame()
 
     // A hidden tab gets no frames, so a long gap counts as a short one.
-    advance(min(now - last_frame, 100.0) / 1000.0)
+    if not @is_shelf_open { advance(min(now - last_frame, 100.0) / 1000.0) }
     last_frame = now
   }
 }
@@ -87,6 +92,14 @@ pub fn start_over() {
   @camera = camera_target()
 }
 
+pub fn open_shelf() {
+  controls.release_all()
+  finds.catch_up()
+  @is_shelf_open = true
+}
+
+pub fn close_shelf() { @is_shelf_open = false }
+
 fn go_on_with(next: Journey) {
   place_log(next)
   save()
@@ -101,6 +114,9 @@ fn save() {
   // A frozen tab doesn't hear of saves. If it missed one, this runs `catch_up` at once, and so that
   // save replaces the move that was just made.
   @slot.read_again()
+
+  // The shelf goes first, or a tab that follows this save could be the one to get the news.
+  finds.shelve(@journey)
   @slot.set(Saved.of(@journey))
 }
 
@@ -108,6 +124,7 @@ fn save() {
 fn catch_up() {
   newest = @slot.found else return
   place_log(newest.restore())
+  finds.shelve(@journey)
   controls.release_all()
   @camera = camera_target()
 }

@@ -20,6 +20,17 @@ pub table promise(part: Part, count: Int) -> Str {
   :head | _ => "Sees far, and is good to roll on."
 }
 
+// As in "2 legs, 1 foot".
+pub fn parts_of(body: Body) -> Text {
+  Part.all
+    .filter(part => body.count(part) > 0)
+    .map(
+      part => body.count(part)
+        .with_noun(part.name, if part == :foot { "feet" } else { "{part.name}s" })
+    )
+    .join(", ")
+}
+
 pub fn pieces(count: Int, out_of: Int) -> Text { "{count} of {out_of} pieces of sea glass" }
 
 // Says how a body gets about.

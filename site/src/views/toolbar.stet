@@ -9,6 +9,7 @@ import ../sound
 table Command | label: Str           | keys: Str {
   retry       | "Retry this stretch" | "r"
   start_over  | "Start over"         | "n"
+  shelf       | "Shelf of bodies"    | "b"
   mute        | "Mute"               | "m"
 }
 
@@ -23,6 +24,7 @@ fn run(command: Command) {
   match command {
     :retry => game.retry()
     :start_over => ask_to_start_over()
+    :shelf => game.open_shelf()
     :mute => sound.toggle()
   }
 }
@@ -31,7 +33,7 @@ pub action ask_to_start_over() {
   skip if running
 
   controls.release_all()
-  detail = "The log goes back to the sea, and every checkpoint is forgotten."
+  detail = "The log goes back to the sea, and every checkpoint is forgotten. Your shelf is kept."
   if await dialog.confirm("Start over?", detail: detail, accept: "Wash ashore again") {
     game.start_over()
   }
@@ -43,6 +45,7 @@ pub view Toolbar() {
       <Icon name={icons.rotate_ccw}/>
     </Tool>
     <Tool command={:start_over}><Icon name={icons.sunrise}/></Tool>
+    <Tool command={:shelf}><Icon name={icons.trophy}/></Tool>
     <Tool command={:mute} aria-pressed={sound.is_muted}>
       <Icon name={if sound.is_muted { icons.volume_x } else { icons.volume_2 }}/>
     </Tool>

@@ -1,0 +1,117 @@
+import json
+import test_tabs { BrowserTab, css, role, wait }
+import ./body { Part, body_of }
+import ./journey { Crossing, finished }
+import ./player { open_game, open_saved, parts_drawn, place_of, resume }
+import ./saved { Saved }
+
+with test_tabs
+
+pub const walker = [Part.leg, :leg, :foot, :foot, :neck, :head]
+const climber = [Part.arm, :arm, :hand, :hand, :leg, :leg]
+
+// Opens the shelf, and reads how many are found and then each one's best.
+pub fn shelf_in(tab: BrowserTab) -> List<Text> {
+  tab.click("Shelf of bodies")
+  lines = tab.texts(css(".shelf hgroup p")) + tab.texts(css(".shelf .best"))
+  tab.click("Close")
+  lines
+}
+
+pub fn start_over(tab: BrowserTab) {
+  tab.click("Start over")
+  tab.click("Wash ashore again")
+}
+
+test "the shelf begins as 19 silhouettes, and play waits while it's open" {
+  tab = resume([:leg, :leg, :foot])
+  tab.key_down("right")
+  wait(1300ms)
+  tab.press("b")
+  expect tab.is_visible("0 of 19 found") and tab.count(css(".silhouette .figure")) == 19
+
+  place = place_of(tab)
+  tab.key_up("right")
+  tab.press("r")
+  wait(3s)
+  expect place_of(tab) == place and tab.count(css(".gauge.warned")) == 1
+  tab.press("escape")
+  wait(1s)
+  expect place_of(tab) != place and tab.is_visible("Steady")
+}
+
+test "a finished body is on every tab's shelf, and stays after another choice or Start over" {
+  set_time_limit(120s)
+  other = open_game()
+  tab = open_saved(Saved.of(finished(walker, [3, 1, 2, 3])))
+  tab.click("Go to checkpoint 5, where a neck woke")
+  tab.click("Wake an arm")
+  expect shelf_in(tab) == ["1 of 19 found", "9 of 12"]
+
+  tab.click("Start over")
+  expect tab.has_text(css("dialog"), "Your shelf is kept.")
+  tab.click("Wash ashore again")
+  tab.reload()
+  expect shelf_in(tab) == ["1 of 19 found", "9 of 12"] and shelf_in(other) == shelf_in(tab)
+
+  tab.press("b")
+  expect parts_drawn(tab, figure: ".found") == [0, 0, 2, 2, 1, 1]
+  expect tab.count(role(:img, "2 legs, 2 feet, 1 neck, 1 head")) == 1
+  expect tab.count(css(".silhouette")) == 18 and tab.count(css(".perfect")) == 0
+}
+
+test "a tab that slept through another's finds doesn't undo them, and a 12 is marked" {
+  tab = open_saved(Saved.of(finished(walker, [3, 1, 2, 3])))
+  var newer = Shelf()
+  _ = (newer.record(body_of(climber), 4), newer.record(body_of(walker), 12))
+  tab.store(:local, "shelf", json.encode(newer), is_heard: false)
+  if each(true, false) {
+    tab.click("Go to the other log")
+    tab.reload()
+  }
+
+  expect shelf_in(tab) == ["2 of 19 found", "4 of 12", "Perfect: 12 of 12"]
+}
+
+test "glass that's earned on going back is shelved once it has been to the other log" {
+  var journey = finished(walker, [3, 1, 2, 3])
+  tab = open_saved(Saved.of(journey))
+  expect journey.return_to(3) and journey.wake(:foot)
+  journey.arrive(Crossing { glass: 3, tumbles: 0 })
+  tab.store(:local, "journey", json.encode(Saved.of(journey)))
+  expect tab.is_visible("Total 11 of 12") and shelf_in(tab) == ["1 of 19 found", "9 of 12"]
+
+  tab.click("Go to the other log")
+  expect shelf_in(tab) == ["1 of 19 found", "11 of 12"]
+}
+
+// A journey that was finished before there was glass, and is now at this checkpoint.
+pub fn old_save(at: Int) -> Text {
+  `{"parts":["leg","leg","foot","foot","neck","head"],"tumbles":[3,3,3,3,3,3,3],`
+    + `"has_arrived":true,"at":`
+    + "{at}"
+    + `}`
+}
+
+test "a journey that was finished before there was a shelf is on it with 0, wherever it is now" {
+  set_time_limit(120s)
+  tab = open_game()
+  is_heard = each(true, false)
+  tab.store(:local, "journey", old_save(each(6, 2)), is_heard: is_heard)
+  if not is_heard { tab.reload() }
+  start_over(tab)
+  expect shelf_in(tab) == ["1 of 19 found", "0 of 12"]
+}
+
+test "a find that a full storage refused is saved once there's room" {
+  tab = open_game()
+  tab.store(:local, "journey", old_save(6), is_heard: false)
+  tab.set_storage_full(true)
+  tab.reload()
+  expect shelf_in(tab) == ["1 of 19 found", "0 of 12"] and tab.stored(:local, "shelf") is none
+
+  tab.set_storage_full(false)
+  start_over(tab)
+  tab.reload()
+  expect shelf_in(tab) == ["1 of 19 found", "0 of 12"]
+}
