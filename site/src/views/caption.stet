@@ -1,4 +1,5 @@
 // The few words in the sky that say what's happening, and what to do about it.
+import ../finds
 import ../game
 import ../glass
 import ../words
@@ -78,6 +79,26 @@ pub view Caption() {
         <h1>{lines.heading}</h1>
         <p>{lines.detail}</p>
       </hgroup>
+    }
+    if game.journey.phase() == :ended { <Outcome/> }
+  </div>
+}
+
+view Outcome() {
+  live pieces = words.pieces(game.journey.total(), glass.per_journey)
+
+  <div class="outcome">
+    <span>
+      if game.journey.total() == 0 {
+        "{@pieces}. You're the gift."
+      } else {
+        "You brought {@pieces}."
+      }
+    </span>
+    match finds.news {
+      some(:new_body) => <strong>"A new body for your shelf!"</strong>
+      some(:new_best) => <strong>"A new best for this body!"</strong>
+      none => {}
     }
   </div>
 }

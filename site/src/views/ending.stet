@@ -1,10 +1,14 @@
-// The other log, the ghosts, and the list of the bodies that they were.
+// The other log and its gift, the ghosts, and the list of the bodies that they were.
 import ../controls
 import ../game
+import ../glass
 import ../journey { Stage }
+import ../vector { Vector }
 import ../words
 import ./backdrop { horizon }
 import ./figure { Figure, Portrait }
+import ./sea_glass { Pips, Shard }
+import ./svg
 import ./toolbar
 
 // It faces the way that the player comes from.
@@ -15,6 +19,23 @@ pub view OtherLog(x: F64) {
       newest={:arm}
       is_asleep={game.journey.phase() != :ended}
     />
+  </g>
+}
+
+// Each piece rests on the sand or on two earlier ones, so that any number of them make a heap.
+const heap = [
+  (0, 0), (2, 0), (1, 1), (-2, 0), (-1, 1), (0, 2), (4, 0), (3, 1), (2, 2), (-4, 0), (-3, 1),
+  (-2, 2),
+]
+
+// The glass is tossed into a heap below the other log, once that has risen.
+pub view Gift(x: F64) {
+  <g class="gift">
+    for n, (across, up) in heap[..game.journey.total()] key n {
+      <g transform={svg.placed(Vector(x + 11.5 * F64(across), -7.0 - 15.0 * F64(up)))}>
+        <g class="tossed" style.animation-delay="{1200 + 150 * n}ms"><Shard n={n}/></g>
+      </g>
+    }
   </g>
 }
 
@@ -47,6 +68,11 @@ view Memory(stage: Stage) {
     <span class="place">{stage.stretch.name}</span>
     if stage.best is some(best) {
       <span class="tumbles">{best.tumbles.with_noun("tumble", "tumbles")}</span>
+      if stage.body().size() >= glass.first_stretch {
+        <span class="brought" role="img" aria-label={words.pieces(best.glass, glass.per_stretch)}>
+          <Pips filled={best.glass}/>
+        </span>
+      }
     }
   </li>
 }

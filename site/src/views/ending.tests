@@ -1,5 +1,10 @@
-import test_tabs { css, wait }
-import ../player { cross, numbers_in, offers, open_game, parts_drawn, place_of, resume }
+import json
+import test_tabs { BrowserTab, css, wait }
+import ../body { Part }
+import ../finds { old_save, shelf_in, start_over, walker }
+import ../journey { finished }
+import ../player { cross, numbers_in, offers, open_game, open_saved, parts_drawn, place_of, resume }
+import ../saved { Saved }
 
 with test_tabs
 
@@ -80,5 +85,71 @@ test "all seven ghosts can be seen, on a wide screen and on a phone" {
     ghosts = tab.bounding_boxes(css(".ghost"))
     expect ghosts.size == 7
     expect ghosts.all(it => it.x >= 0.0 and it.y >= 0.0 and it.x + it.width <= F64(width))
+  }
+}
+
+// Plays the last stretch, whose three pieces a grown body can't spill, after earning these.
+fn finish(tab: BrowserTab, parts: [Part], earned: [Size]) {
+  saved = Saved { parts, tumbles: [3; 6], glass: List.filled(3, Size(0)) + earned, at: 6 }
+  tab.store(:local, "journey", json.encode(saved))
+  cross(tab)
+}
+
+fn outcome(tab: BrowserTab) -> List<Text> { tab.texts(css(".outcome > *")) }
+
+test "the other log is given each piece, and the ending says just when a body or its best is new" {
+  set_time_limit(5m)
+  tab = open_game()
+  other = open_game()
+  other.hide()
+  finish(tab, walker, [3, 1, 2])
+  expect outcome(tab) == ["You brought 9 of 12 pieces of sea glass.", "A new body for your shelf!"]
+  expect tab.count(css(".gift .shard")) == 9
+  expect List.filled_by(7, n => tab.count(css(".ending li:nth-child({n + 1}) .shard")))
+    == [0, 0, 0, 3, 1, 2, 3]
+
+  start_over(tab)
+  expect outcome(tab) == [] and tab.count(css(".gift")) == 0
+  finish(tab, [:neck, :head, :leg, :foot, :leg, :foot], [2, 0, 2])
+  expect outcome(tab) == ["You brought 7 of 12 pieces of sea glass."]
+  other.show()
+  expect shelf_in(tab) == ["1 of 19 found", "9 of 12"] and shelf_in(other) == shelf_in(tab)
+  other.reload()
+  expect shelf_in(other) == ["1 of 19 found", "9 of 12"]
+  other.close()
+
+  finish(tab, walker, [3, 2, 2])
+  expect outcome(tab) == ["You brought 10 of 12 pieces of sea glass.", "A new best for this body!"]
+}
+
+test "a journey that was finished before there was glass has a happy ending with none" {
+  tab = open_game()
+  tab.store(:local, "journey", old_save(6), is_heard: false)
+  tab.reload()
+  expect tab.is_visible("Together") and tab.count(css(".ghost")) == 7
+  expect tab.texts(css(".tumbles")) == List.filled(7, Text("3 tumbles"))
+  expect outcome(tab)[0] == "0 of 12 pieces of sea glass. You're the gift."
+  expect tab.count(css(".gift .shard")) == 0 and shelf_in(tab) == ["1 of 19 found", "0 of 12"]
+}
+
+test "on any screen, nothing hides either log or the gift" {
+  set_time_limit(5m)
+  tab = open_saved(Saved.of(finished(walker, [3, 3, 3, 3])))
+  wait(5s)
+  screens = [
+    (320, 568), (375, 553), (390, 740), (480, 320), (568, 320), (820, 1100), (1024, 768),
+    (1366, 660), (1280, 800),
+  ]
+
+  for (width, height) in screens {
+    tab.resize(width, height)
+    covers =
+      [".ending", ".outcome", "nav", ".tally", ".toolbar"].map(it => tab.bounding_box(css(it)))
+    sights = [".player", ".scene .other-log", ".gift"].map(it => tab.bounding_box(css(it)))
+    for n, cover in covers {
+      expect (width, n, (sights + covers[..n]).filter(it => it.overlaps(cover))) == (width, n, [])
+    }
+
+    expect (sights + covers).all(it => it.x >= 0.0 and it.x + it.width <= F64(width))
   }
 }

@@ -4,7 +4,7 @@ import ../creature { hover_height }
 import ../game
 import ../vector { Vector }
 import ./backdrop { Backdrop }
-import ./ending { Ghosts, OtherLog }
+import ./ending { Ghosts, Gift, OtherLog }
 import ./figure { Figure }
 import ./gauge { Gauge }
 import ./puffs { Puff }
@@ -85,6 +85,7 @@ view Beach() {
   </g>
   for i, x in @checkpoints key i { <sunlight.Patch x={x}/> }
   if @at > 0 and not game.journey.has_arrived { <sunlight.Burst y={-hover_height}/> }
+  if game.journey.phase() == :ended { <Gift x={@goal}/> }
   if not game.journey.has_arrived {
     if game.attempt.has_gauge() { <Gauge/> }
     <StretchGlass/>

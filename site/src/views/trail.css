@@ -22,6 +22,6 @@ button.other-log { --wood: var(--other-wood); opacity: 1; scale: -1 1 }
 
 /* Here the stops almost touch, so the glass goes below them. */
 @media (width < 600px) {
-  nav:has(.earned) { padding-bottom: .7rem; border-radius: 1.2rem }
-  .earned { top: min(1.25rem, 4.5vw); font-size: .6rem }
+  nav:has(.earned) { padding-bottom: .55rem; border-radius: 1.2rem }
+  .earned { top: min(1.1rem, 4.5vw); font-size: .6rem }
 }
