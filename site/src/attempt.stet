@@ -18,6 +18,8 @@ pub type Attempt {
 
 // `places` is where the stretch's glass lies.
 pub fn Attempt.new(body: Body, x: F64 = 0.0, places: [F64] = []) -> Attempt {
+  claim identical(result.glass, Glass(places))
+
   Attempt { creature: Creature(body, x: x), glass: Glass(places) }
 }
 
@@ -33,6 +35,13 @@ pub fn Attempt.advance(edit self, ground: Ground, push: Push, seconds: F64) {
 }
 
 fn Attempt.step(edit self, ground: Ground, push: Push) {
+  // Only a tumble spills glass. It leaves one piece in each hand, if the log had that many.
+  claim if @creature.tumbles > old @creature.tumbles {
+    min(old @glass.carried(), @creature.body.hands) <= @glass.carried() <= @creature.body.hands
+  } else {
+    @glass.carried() >= old @glass.carried()
+  }
+
   tumbles = @creature.tumbles
   @creature.step(ground, push)
   @glass.step(@creature, ground)

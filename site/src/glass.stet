@@ -82,9 +82,12 @@ pub fn Glass.spill(edit self, hands: Size) {
   }
 
   var kept = 0
-  for edit piece in @pieces {
-    if piece is not :carried { continue }
-    if kept < hands { kept += 1 } else { piece = :falling(0) }
+  for n in 0..@pieces.size {
+    invariant kept == @pieces[..n].count(it => it is :carried)
+    invariant kept == min((old @pieces)[..n].count(it => it is :carried), hands)
+
+    if @pieces[n] is not :carried { continue }
+    if kept < hands { kept += 1 } else { @pieces[n] = :falling(0) }
   }
 }
 

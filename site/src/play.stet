@@ -56,6 +56,7 @@ pub fn Play.new(take journey: Journey) -> Play {
 // Opens the choice or the ending, if that's where the journey is.
 fn staged(take journey: Journey, take attempt: Attempt) -> Play {
   proved require attempt.creature.body == journey.body()
+  proved require journey.has_arrived or attempt.glass.pieces.size == offered_on(journey.at)
 
   var eyed: Part? = none
   if journey.phase() == :choosing {
