@@ -65,10 +65,14 @@ pub fn Glass.step(edit self, creature: Creature, ground: Ground) {
     }
   }
 
+  // This is slow to find, so the pieces that land together share it.
+  leftmost = if @pieces.any(is_landing) { some(farthest_back(creature, ground)) } else { none }
   for n in 0..@pieces.size {
     @pieces[n] = match @pieces[n] {
       :lying(x) if picks_up(creature, resting_place(ground, x)) => :carried
-      :falling(ticks) => fall(n, ticks + 1, creature, ground)
+      :falling(_) if is_landing(@pieces[n]) and landing(n, creature, leftmost) is some(x) =>
+        :lying(x)
+      :falling(ticks) => :falling(ticks + 1)
       else => continue
     }
   }
@@ -112,29 +116,36 @@ pub fn in_flight(n: Int, ticks: Int, log: Vector, ground: Ground) -> Vector {
   if ticks < flight_ticks { log + (below - log) * share + arc } else { below + arc / 2.0 }
 }
 
+fn is_landing(piece: Piece) -> Bool { piece is :falling(ticks) and (ticks + 1) % flight_ticks == 0 }
+
 // A piece only comes to rest where the log can get back to it. Elsewhere, as on a ledge that the
 // log has tumbled off, it bounces on after the log, or comes down short if that has stopped.
-fn fall(n: Int, ticks: Int, creature: Creature, ground: Ground) -> Piece {
-  if ticks % flight_ticks != 0 { return :falling(ticks) }
-
-  // One try could be lucky, so it takes one that turns back at once and one that turns late.
-  x = max(fetchable(n, creature, ground, 0), fetchable(n, creature, ground, ticks_per_second / 3))
-  is_short = x > creature.position.x - throw(n)
-  if is_short and creature.velocity.x > 40.0 { :falling(ticks) } else { :lying(x) }
+fn landing(n: Int, creature: Creature, leftmost: F64?) -> F64? {
+  thrown = creature.position.x - throw(n)
+  at_heel = (try leftmost) - heel_share * throw(n)
+  if at_heel <= thrown { return thrown }
+  if creature.velocity.x > 40.0 { none } else { at_heel }
 }
 
-// An unseen copy of the log goes on for `delay` ticks, and then turns back for the piece. This is
-// as far along the piece's throw as it can reach.
-fn fetchable(n: Int, take fetcher: Creature, ground: Ground, delay: Int) -> F64 {
-  thrown = fetcher.position.x - throw(n)
-  at_heel = 0.3 * throw(n)  // This is within `reach`, and keeps the pieces apart.
-  var leftmost = fetcher.position.x - at_heel, is_resting = false
+// This much of a throw is within `reach`, and still keeps the pieces apart.
+const heel_share = 0.3
+
+// One try could be lucky, so it takes one that turns back at once and one that turns late.
+fn farthest_back(creature: Creature, ground: Ground) -> F64 {
+  max(try_going_back(creature, ground, 0), try_going_back(creature, ground, ticks_per_second / 3))
+}
+
+// An unseen copy of the log goes on for `delay` ticks, and then goes back until it could reach
+// every piece, or gives up. This is the least x that it gets to.
+fn try_going_back(take fetcher: Creature, ground: Ground, delay: Int) -> F64 {
+  goal = fetcher.position.x - (1.0 - heel_share) * throw(per_stretch - 1)
+  var leftmost = fetcher.position.x, is_resting = false
   for _ in 0..delay { fetcher.step(ground, :right) }
   for _ in 0..15 * ticks_per_second {
     is_resting = fetcher.needs_rest(is_resting)
     fetcher.step(ground, if is_resting { :neither } else { :left })
-    leftmost = min(leftmost, fetcher.position.x - at_heel)
-    if leftmost <= thrown { return thrown }
+    leftmost = min(leftmost, fetcher.position.x)
+    if leftmost < goal { break }
   }
 
   leftmost
