@@ -1,6 +1,6 @@
 # Driftwood Learns to Walk
 
-Two logs wash ashore, a whole beach apart. Roll one toward the other, across dunes, rocks and tide pools. Each of six patches of sunlight wakes one part, which then paddles with the same two keys, until tumbling has turned into walking. A journey takes about three minutes, and can end in any of 19 bodies.
+Two logs wash ashore, a whole beach apart. Roll one toward the other, across dunes, rocks and tide pools. Each of six patches of sunlight wakes one part, which then paddles with the same two keys, until tumbling has turned into walking. On the way it gathers sea glass, as a gift. A journey takes about three minutes, and can end in any of 19 bodies.
 
 It's a web page of HTML and SVG, written in Stet. Stet's pages are experimental, and this one has only been tried in Chromium.
 
@@ -8,23 +8,27 @@ It's a web page of HTML and SVG, written in Stet. Stet's pages are experimental,
     stet test
     stet prove
 
+## Questions for the owner
+
+- **Is it fine that three bodies have to go back for their glass?** Letting go at every warning seldom gets them up a climb: a leg and a neck with a foot or a head on Windrow, and an arm, a neck and a head on the Knuckles. They bring all three by tumbling up it and fetching what spills, so their glass is spread as widely as anyone's. The alternative is to bunch it after the last climb.
+
 ## Playing
 
 - Hold **←** or **→**, **A** or **D**, or a button in a bottom corner. If you're stuck, back up and take a run. Letting go for a moment steadies a body that's about to fall.
 - In the sunlight, click a card, or use the same two keys and **Enter**. The cards ignore clicks and taps for a second after you arrive, since those may be meant for the buttons that were there. An arm or a hand leads on to rocks, a leg or a foot to dunes, and the neck or the head to tide pools.
 - The trail along the top goes to any checkpoint that you've reached. Later ones are kept until you choose differently.
-- **R** retries a stretch, **N** starts over, and **M** mutes the sound.
+- **R** retries a stretch, **N** starts over, **B** opens the shelf, and **M** mutes the sound.
 
 The browser saves the journey at each checkpoint. All its tabs play that one journey, so each goes to wherever another has saved.
 
 ## Sea glass
 
-- Each of the last four stretches has three pieces, which the log picks up by touching or passing over them. They're never needed to go on, and change neither the terrain nor how a body moves.
-- A tumble spills what the log carries, except for one piece in each hand. Spilled pieces land just to its left, and can then be picked up again.
-- A body of three to five parts has a gauge, which warns at least half a second before it loses its balance.
+- Each of the last four stretches has three pieces: near its start, halfway, and near its end. The log picks one up by touching or passing over it. They're never needed to go on, and change neither the terrain nor how a body moves.
+- A tumble spills what the log carries, except for one piece in each hand. Spilled pieces land just to its left, and can then be picked up again. The picture looks back at them. Where the log couldn't climb back to one, it bounces on after the log, or lands at its heel if it has stopped.
+- A body of three to five parts has a gauge, which says "Let go!" 0.7 seconds before it loses its balance. If you do, it goes on saying so until the body is steady.
 - A crossing earns what the log carries as it arrives. Each stretch keeps its best: the most glass, and then the fewest tumbles. The journey's total is their sum, and is given to the other log.
 - Setting off, retrying and reloading each start with nothing carried, and all three pieces in their first places.
-- The shelf has each grown body that has reached the other log, with the best total that it has had there. All tabs share it, and it outlasts Start over.
+- The shelf has each grown body that has reached the other log, with the best total that it has had there. Glass that's earned on going back counts once you return to the ending, on foot or by the trail. All tabs share the shelf, and it outlasts Start over. The ending calls a body or a best new just on the visit that shelved it.
 - A journey that was saved before there was glass opens where it was, with none. If it was finished, its body is on the shelf with 0.
 
 Three rules must always hold. No piece is made, lost or counted twice. Every body can bring all three across each stretch that offers them. Nothing that a player does takes a body off the shelf or lowers its best.
@@ -36,11 +40,15 @@ These are proved. Each proof covers the calls that return, and none rules out a 
 - **Each checkpoint wakes exactly one part.** It's the one that was chosen, and nothing wakes between checkpoints (journey.stet).
 - **A hand or a foot never wakes before its limb,** nor the head before the neck (body.stet).
 - **There's always a choice** of at least two parts, and none that's offered is refused (body.stet, journey.stet).
-- **No checkpoint is skipped.** All those behind the log are reached. Arriving reaches just that one, and the other stretches keep their tumbles (journey.stet). In play, the log arrives when it's at the end of its stretch, and only then (play.stet).
+- **No checkpoint is skipped.** All those behind the log are reached. Arriving reaches just that one, and the other stretches keep their bests (journey.stet). In play, the log arrives when it's at the end of its stretch, and only then (play.stet).
 - **Going back to a checkpoint restores that choice.** It's open again to the body that first faced it, with what was chosen remembered. Choosing the same gives the same body and stretch, and keeps the later checkpoints. Choosing differently leaves them unreached (journey.stet).
 - **The creature that you move has the journey's body.** Only while you choose does it try on a part, and just the one that you're looking at (play.stet). The physics and the pose get just that body's limbs, hands, feet and head (creature.stet, pose.stet).
 - **The ending has one ghost for every body** of the journey, from the bare log to the last, each with that body's limbs. There are none before the end (play.stet, procession.stet).
 - **Every stretch can be crossed by the body that faces it.** Some keys take the player's log from its start to the far end within 32 seconds (scout.stet, play.stet). The proof lets the keys change 120 times a second, so other frame rates are only tested.
+- **No piece of glass is made, lost or counted twice.** While the log travels, its stretch has just its three, or none on the first three stretches, and each is lying, falling or carried. Every new attempt has them lying in their first places (glass.stet, play.stet).
+- **A tick of play only spills glass if the log has just tumbled,** and then it leaves one piece for each hand. A falling piece isn't picked up before it has landed (attempt.stet, glass.stet). When a piece is picked up, and when and where it lands, are only tested.
+- **A crossing earns what the log carries, and each stretch keeps its best.** Crossing again never lowers the total, which is never over 12 (journey.stet, play.stet).
+- **No change to the shelf takes a body off it or lowers its best.** Recording a total keeps the higher one, and touches no other body (shelf.stet). Recording at the right times, and saving the shelf, are only tested.
 - **A journey comes back just as it was saved** (saved.stet). The proof stops at the saved record. Writing that to the browser as JSON, and doing so at the right times, are only tested.
 - **Start over only runs after the player has said yes** to a question (app.stet). That nothing else throws a journey away is only tested.
 - **A note is only played once the speaker has said that it's running,** so that notes don't pile up while the browser holds the sound back (sound.stet).
@@ -50,11 +58,14 @@ These are proved. Each proof covers the calls that return, and none rules out a 
 These are only tested too:
 
 - On every stretch, a player who copies either scout's keys ends just where it did. One who holds the right key and heeds the "Stuck?" hint gets across within a minute, at 10, 60 and 144 frames a second.
+- **Every body can bring all three pieces across.** This is tried on every stretch with glass that the choices lead to, by players who change keys only every 0.2 to 0.4 seconds. On each, one way of playing succeeds within a minute for at least four of those five speeds. Only holding → never brings all three across the fourth stretch, so it never earns 12.
+- A body moves the same with glass as without. For every tumble of a player who only holds →, on every stretch with a gauge, the glass lands to the log's left and can be fetched. That it lands in view is tried on the narrowest phone.
+- The gauge warns in time, and on level sand, letting go within half a second keeps every body of three to five parts up.
 - The physics. Each of the 83 bodies goes the way that it's pushed, and every limb paddles with either key. On level sand, waking a part never adds tumbles, and every grown body walks.
 - Each part does something itself. Every body that has just woken one is dropped on sand and into water beside a twin, which has the same stance and balance but not the part, and they tumble differently in at least one fall. On the smallest body that can have it, each kind of part swims farther, a hand or a foot climbs farther, a neck vaults, and a head breaks a fall.
 - Resting partway along a stretch, or pressing keys at random, doesn't strand the log. Each test run tries some 7,000 runs of keys, from all along every stretch. That's still a sample, so after changing the physics or the routes, also run `stet test site/src/stretch.tests --for 90s`.
 - The page itself: the controls, calling the right rule for each of them and for each frame, and drawing the poses, the terrain and the offers that the rules give it. Where the ghosts stand, and that they can be seen, are only tested too.
-- Tabs share one journey, even one that slept through a save. If two save within a few milliseconds, the later wins.
+- Tabs share one journey and one shelf, even a tab that slept through a save. If two save within a few milliseconds, the later wins.
 
 Muting and the chime's notes are tested with a fake speaker, and the real one only for errors. Nobody has listened to it. On a touch screen the first hold is silent, since a browser allows no sound until a finger has lifted.
 
@@ -67,6 +78,6 @@ Muting and the chime's notes are tested with a fake speaker, and the real one on
 
 ## The code
 
-In site/src, game.stet, controls.stet and sound.stet hold the page's state, app.stet and views/ draw it, and speaker.stet plays its notes. The other files are plain functions. Start at journey.stet and play.stet for the rules, or at gait.stet and creature.stet for the movement.
+In site/src, game.stet, finds.stet, controls.stet and sound.stet hold the page's state, app.stet and views/ draw it, and speaker.stet plays its notes. The other files are plain functions. Start at journey.stet and play.stet for the rules, at glass.stet and shelf.stet for the gift, or at gait.stet and creature.stet for the movement.
 
-It uses Stet's look, icons, dialog, tooltips, shortcuts and list keys. The two moving keys don't go through widgets/shortcuts, which hears presses but not holds. Hints are written in the sky and not as toasts, since each should last just as long as its cause.
+It uses Stet's look, icons, dialog, tooltips, shortcuts and list keys. The two moving keys don't go through widgets/shortcuts, which hears presses but not holds. The shelf is a list of pictures with nothing to sort, so it isn't a table. Hints are written in the sky and not as toasts, since each should last just as long as its cause.
