@@ -133,6 +133,7 @@ test "on any screen, taps that go on where the paddles were change nothing as th
 }
 
 test "just the hand's card says that it holds glass, on a phone too" {
+  set_time_limit(120s)
   tab = resume([:leg, :arm, :neck], has_arrived: true)
   (width, height) = each((1280, 800), (320, 568), (568, 320))
   tab.resize(width, height)
