@@ -10,16 +10,25 @@ It's a web page of HTML and SVG, written in Stet. Stet's pages are experimental,
 
 ## Questions for the owner
 
-- **Is it fine that three bodies have to go back for their glass?** Letting go at every warning seldom gets them up a climb: a leg and a neck with a foot or a head on Windrow, and an arm, a neck and a head on the Knuckles. They bring all three by tumbling up it and fetching what spills, so their glass is spread as widely as anyone's. The alternative is to bunch it after the last climb.
+- **What should a reminder do when its part can't wake?** Trade the first leg for an arm, and the second foot has no leg to grow from. The ticket doesn't say, and a foot never wakes before its limb. So that reminder is kept but not shown: its checkpoint has a sun, no card is marked, and the faint bodies after it are drawn without that part. It shows again as soon as another choice makes room for it. The alternative is to show only suns from there on.
 
 ## Playing
 
-- Hold **←** or **→**, **A** or **D**, or a button in a bottom corner. If you're stuck, back up and take a run. Letting go for a moment steadies a body that's about to fall.
+- Hold **←** or **→**, **A** or **D**, or a button in a bottom corner. If you're stuck, back up and take a run. Letting go for a moment steadies a body that's about to fall. While a gauge shows, the "Stuck?" hint adds that holding on through a tumble can get the log up.
 - In the sunlight, click a card, or use the same two keys and **Enter**. The cards ignore clicks and taps for a second after you arrive, since those may be meant for the buttons that were there. An arm or a hand leads on to rocks, a leg or a foot to dunes, and the neck or the head to tide pools.
-- The trail along the top goes to any checkpoint that you've reached. Later ones are kept until you choose differently.
+- The trail along the top goes to any checkpoint that you've reached. Later ones are kept until you choose differently, and then their choices stay as reminders.
 - **R** retries a stretch, **N** starts over, **B** opens the shelf, and **M** mutes the sound.
 
 The browser saves the journey at each checkpoint. All its tabs play that one journey, so each goes to wherever another has saved.
+
+## Reminders
+
+- When a different part wakes at a checkpoint, the later ones become unreached and their bests are forgotten, but each remembers the part that last woke there. One where nothing has woken has no reminder.
+- On arriving at one, that part's card is marked "Last time" and the log is trying it on, so Enter alone wakes it. The sky names the part as its card does, so what was a second arm may now be "an arm". Whichever part wakes becomes that checkpoint's choice, and the later reminders stay.
+- On the trail, a checkpoint with a reminder faintly shows the body that following the reminders that far would give, and its label names the part. It can be clicked once it's reached, and stays faint until a part wakes there.
+- Reminders are saved with the journey, and all tabs share them. Start over clears them, and an older save has none.
+
+Two rules must always hold. A reminder never wakes a part, reaches a checkpoint or earns glass by itself. A journey comes back just as it was saved, reminders included.
 
 ## Sea glass
 
@@ -29,6 +38,7 @@ The browser saves the journey at each checkpoint. All its tabs play that one jou
 - A crossing earns what the log carries as it arrives. Each stretch keeps its best: the most glass, and then the fewest tumbles. The journey's total is their sum, and is given to the other log.
 - Setting off, retrying and reloading each start with nothing carried, and all three pieces in their first places.
 - The shelf has each grown body that has reached the other log, with the best total that it has had there. Glass that's earned on going back counts once you return to the ending, on foot or by the trail. All tabs share the shelf, and it outlasts Start over. The ending calls a body or a best new just on the visit that shelved it.
+- Pointing at, focusing or tapping any place on the shelf names its parts, whether or not that body has been found.
 - A journey that was saved before there was glass opens where it was, with none. If it was finished, its body is on the shelf with 0.
 
 Three rules must always hold. No piece is made, lost or counted twice. Every body can bring all three across each stretch that offers them. Nothing that a player does takes a body off the shelf or lowers its best.
@@ -74,7 +84,8 @@ Muting and the chime's notes are tested with a fake speaker, and the real one on
 - There are ten parts, and a journey wakes six. A patch offers whatever can still wake, so it stops offering a neck once there is one. The head is an addition, to give the neck an end as the other limbs have.
 - "Restores that choice" could mean the question or the answer, so going back gives both.
 - "Changes how the body tumbles" happens in two ways. Any part adds balance, and it also pushes on whatever it touches. So on level sand, a part that doesn't reach the ground adds only balance, as do a two-legged walker's arms, neck and head. The owner has said that this is fine.
-- Choosing differently forgets the later checkpoints without asking first, as the owner decided.
+- Choosing differently leaves the later checkpoints unreached without asking first, as the owner decided.
+- Three bodies seldom get up a climb by letting go at every warning: a leg and a neck with a foot or a head on Windrow, and an arm, a neck and a head on the Knuckles. They bring all three pieces by tumbling up it and going back for what spills. The owner has said that this is fine, so their glass stays spread out.
 
 ## The code
 
