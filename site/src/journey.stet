@@ -38,11 +38,14 @@ spec fn Stage.is_on_its_way(self) -> Bool {
 }
 
 // Checkpoint n is at the end of stage n, and the other log is at the end of the last stage. After
-// going back, `stages` still has the later ones, until a different choice replaces them.
+// going back, `stages` still has the later ones, until a different choice replaces them. Their
+// parts then become `reminders`, which has one for each checkpoint in turn from the first with no
+// choice.
 pub type Journey {
   pub readonly stages: List<Stage>,
   pub readonly at: Int = 0,
   pub readonly has_arrived: Bool = false,
+  pub readonly reminders: List<Part> = [],
 }
   claim 0 <= @at < @stages.size <= grown_size + 1
   claim every n in 0..@stages.size { @stages[n].body().size() == n }
@@ -59,12 +62,15 @@ pub type Journey {
   claim if @at == 0 and not @has_arrived { @stages[0].best is none }
   // No stretch earns more glass than it has.
   claim every n in 0..@stages.size { @stages[n].glass() <= offered_on(n) }
+  // Nothing wakes at the other log, so there's no reminder for it.
+  claim @stages.size + @reminders.size <= grown_size + 1
 
 pub type Phase = traveling | choosing | ended
 
 pub fn Journey.new() -> Journey {
   claim result.phase() == :traveling and result.body() == Body.bare()
   claim result.stages.size == 1 and not result.has_reached(0)
+  claim result.reminders.is_empty()
 
   Journey { stages: [Stage { stretch: Stretch.pick(Body.bare(), :dunes) }] }
 }
@@ -90,6 +96,29 @@ pub fn Journey.choice_at(self, checkpoint: Int) -> Part? {
   if 0 <= checkpoint < @stages.size - 1 { @stages[checkpoint + 1].woke } else { none }
 }
 
+pub fn Journey.parts_woken(self) -> List<Part> { @stages.filter_map(stage => stage.woke) }
+
+// The part that last woke at a checkpoint that has no choice now. It may no longer be able to wake.
+pub fn Journey.reminder_at(self, checkpoint: Int) -> Part? {
+  claim result is none or @choice_at(checkpoint) is none
+
+  if checkpoint < @stages.size - 1 { none } else { @reminders.get(checkpoint - (@stages.size - 1)) }
+}
+
+spec fn Journey.last_woke_at(self, checkpoint: Int) -> Part? {
+  if @choice_at(checkpoint) is some(part) { part } else { @reminder_at(checkpoint) }
+}
+
+// Puts back a save's reminders, as far as there are checkpoints for them.
+pub fn Journey.remember(edit self, parts: [Part]) {
+  claim if @stages.size + parts.size <= grown_size + 1 { @reminders == parts }
+
+  // They wake no part, reach no checkpoint and earn no glass.
+  claim identical(@stages, old @stages) and @at == old @at and @has_arrived == old @has_arrived
+
+  @reminders = parts[..min(parts.size, grown_size + 1 - @stages.size)]
+}
+
 // After going back, this still counts the later stretches, until a different choice forgets them.
 pub fn Journey.total(self) -> Int {
   claim 0 <= result <= 12
@@ -106,6 +135,7 @@ pub fn Journey.arrive(edit self, crossing: Crossing) {
   claim @stages[@at].best is some(best) and best.is_best_of(crossing, (old @stages)[@at].best)
   claim identical(@stages[@at], Stage { ..(old @stages)[@at], best: @stages[@at].best })
   claim every n in 0..@stages.size { n == @at or identical(@stages[n], (old @stages)[n]) }
+  claim @reminders == old @reminders
 
   // No other checkpoint is reached or forgotten.
   claim every n: Int { @has_reached(n) == (n == @at or (old self).has_reached(n)) }
@@ -139,9 +169,15 @@ pub fn Journey.wake(edit self, part: Part) -> Bool {
       and every n in @at..=grown_size { not @has_reached(n) and @choice_at(n) is none }
   }
 
+  // Every later checkpoint goes on knowing the part that last woke there, and learns no other.
+  claim every n in @at..=grown_size { @last_woke_at(n) == (old self).last_woke_at(n) }
+  claim if old @choice_at(@at) == part { @reminders == old @reminders }
+
   if @phase() != :choosing or not @body().can_wake(part) { return false }
   if @choice_at(@at) != part {
     stretch = Stretch.pick(@body().waking(part), way_for(part))
+    last_woken = @parts_woken() + @reminders
+    @reminders = if @at < last_woken.size { last_woken[@at + 1..] } else { [] }
     @stages.truncate(@at + 1)
     @stages.push(Stage { stretch, woke: part })
   }
@@ -163,7 +199,7 @@ pub fn Journey.return_to(edit self, checkpoint: Int) -> Bool {
 
   claim if result and checkpoint < grown_size { @phase() == :choosing }
   claim if result and checkpoint == grown_size { @phase() == :ended }
-  claim identical(@stages, old @stages)
+  claim identical(@stages, old @stages) and @reminders == old @reminders
 
   if not @has_reached(checkpoint) { return false }
   @at = checkpoint

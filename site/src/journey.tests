@@ -94,3 +94,48 @@ test "choosing the same keeps the later bests, and choosing differently forgets 
   expect journey.wake(:neck) and journey.total() == 9
   expect journey.return_to(4) and journey.wake(:arm) and journey.total() == 4
 }
+
+// A journey that was finished with these parts, and has since woken another at this checkpoint.
+pub fn changed(parts: [Part], checkpoint: Int, part: Part) -> Journey {
+  var journey = finished(parts, [3, 1, 2, 3])
+  if not (journey.return_to(checkpoint) and journey.wake(part)) { panic("that part can't wake") }
+  journey
+}
+
+fn reminders_of(journey: Journey) -> List<Part?> { List.filled_by(6, n => journey.reminder_at(n)) }
+
+test "choosing differently leaves the later choices as reminders, which reach and earn nothing" {
+  journey = changed([:leg, :leg, :foot, :foot, :neck, :head], 3, :arm)
+  expect reminders_of(journey) == [none, none, none, none, :neck, :head]
+  expect journey.body() == body_of([:leg, :leg, :foot, :arm]) and journey.total() == 3
+  expect not journey.has_reached(4) and not journey.has_reached(5)
+}
+
+test "a second change remembers the newest choices, and the reminders beyond them" {
+  var journey = changed([:leg, :leg, :foot, :foot, :neck, :head], 3, :arm)
+  expect journey.return_to(2) and journey.wake(:arm)
+  expect reminders_of(journey) == [none, none, none, :arm, :neck, :head]
+}
+
+type Turn { checkpoint: Int where 0 <= it <= 9, card: u8 }
+type Turns = List<Turn> where it.size <= 6
+
+test "each checkpoint with no choice remembers the part that last woke there" (turns: Turns) {
+  set_time_limit(120s)
+  var journey = journey_through([:leg, :arm, :foot, :neck])
+  var last_woke: List<Part?> = [:leg, :arm, :foot, :neck, none, none]
+  for turn in turns {
+    // Where the checkpoint can't be gone back to, the journey goes on to the next.
+    if not journey.return_to(turn.checkpoint) { journey.arrive(Crossing { tumbles: 1 }) }
+    if journey.phase() == :ended { continue }
+
+    cards = journey.body().choices()
+    part = cards[turn.card % cards.size]
+    last_woke[journey.at] = part
+    expect journey.wake(part)
+    for n in 0..6 {
+      has_choice = n < journey.stages.size - 1
+      expect journey.reminder_at(n) == if has_choice { none } else { last_woke[n] }
+    }
+  }
+}

@@ -13,6 +13,7 @@ pub data Saved {
   glass: List<Size> = [],
   at: Size = 0,
   has_arrived: Bool = false,
+  reminders: List<Part> = [],
 }
 
 pub Saved is Json
@@ -31,7 +32,10 @@ spec fn Saved.has_stages_of(self, journey: Journey) -> Bool {
 }
 
 spec fn Saved.describes(self, journey: Journey) -> Bool {
-  @has_stages_of(journey) and @at == journey.at and @has_arrived == journey.has_arrived
+  @has_stages_of(journey)
+    and @at == journey.at
+    and @has_arrived == journey.has_arrived
+    and @reminders == journey.reminders
 }
 
 pub fn Saved.of(journey: Journey) -> Saved {
@@ -41,11 +45,12 @@ pub fn Saved.of(journey: Journey) -> Saved {
   proof bests_line_up(journey.stages)
   bests = journey.stages.filter_map(stage => stage.best)
   Saved {
-    parts: journey.stages.filter_map(stage => stage.woke),
+    parts: journey.parts_woken(),
     tumbles: bests.map(best => best.tumbles),
     glass: bests.map(best => best.glass),
     at: journey.at,
     has_arrived: journey.has_arrived,
+    reminders: journey.reminders,
   }
 }
 
@@ -55,7 +60,17 @@ pub fn Saved.restore(self) -> Journey {
     if @describes(original) { @describes(result) }
   }
 
+  // Even in a damaged save, only its choices wake parts, and only its crossings reach or earn.
+  claim result.stages.size - 1 <= @parts.size
+  claim every n in 1..result.stages.size { result.stages[n].woke == @parts[n - 1] }
+  claim every n in 0..result.stages.size {
+    result.stages[n].best is none or result.stages[n].best == @best(n)
+  }
+
   var journey = @replay()
+
+  // Reminders follow on from the last choice, so without it they'd be at the wrong checkpoints.
+  if journey.stages.size - 1 == @parts.size { journey.remember(@reminders) }
   if @has_arrived {
     _ = journey.return_to(@at)
   } else if journey.choice_at(@at - 1) is some(part) {

@@ -1,5 +1,5 @@
 import ./body { body_of }
-import ./journey { journey_through }
+import ./journey { changed, journey_through }
 
 type Checkpoint = Int where 0 <= it <= 6
 type Pieces = Int where 0 <= it <= 3
@@ -53,4 +53,25 @@ test "a save with more glass than a stretch has stops at that stretch" {
   expect Saved { ..saved, glass: [0, 0, 0, 3] }.restore().total() == 3
   expect not Saved { ..saved, glass: [0, 0, 0, 4] }.restore().has_reached(3)
   expect not Saved { ..saved, glass: [0, 0, 1, 3] }.restore().has_reached(2)
+}
+
+test "reminders come back through JSON, even those whose parts can't wake now" {
+  var journey = changed([:leg, :leg, :foot, :foot, :neck, :head], 1, :neck)
+  if each(false, true) { journey.arrive(Crossing { tumbles: 1 }) }
+  if each(false, true) { expect journey.return_to(0) }
+  restored = json.decode<Saved>(json.encode(Saved.of(journey))).restore()
+  expect restored == journey and restored.reminders == [:foot, :foot, :neck, :head]
+}
+
+test "a save from before there were reminders has none" {
+  text = `{"parts":["leg","arm"],"tumbles":[12,10],"glass":[0,0],"at":2,"has_arrived":false}`
+  journey = json.decode<Saved>(text).restore()
+  expect journey == journey_through([:leg, :arm]) and journey.reminders == []
+}
+
+test "a damaged save's reminders wake nothing, and stay at their own checkpoints or are dropped" {
+  saved = Saved { parts: [:leg], tumbles: [1; 7], at: 6, reminders: [:arm; 9] }
+  expect saved.restore().body() == body_of([:leg]) and not saved.restore().has_reached(2)
+  expect saved.restore().reminders == [:arm; 5]
+  expect Saved { ..saved, parts: [:leg, :hand] }.restore().reminders == []
 }
