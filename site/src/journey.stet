@@ -105,6 +105,16 @@ pub fn Journey.reminder_at(self, checkpoint: Int) -> Part? {
   if checkpoint < @stages.size - 1 { none } else { @reminders.get(checkpoint - (@stages.size - 1)) }
 }
 
+// The reminder for the choice that's open, if its part is on offer.
+pub fn Journey.last_time(self) -> Part? {
+  claim every part: Part {
+    (result == part) == (@phase() == :choosing and @reminder_at(@at) == part and @body().can_wake(part))
+  }
+
+  part = try @reminder_at(@at)
+  if @phase() == :choosing and @body().can_wake(part) { part } else { none }
+}
+
 spec fn Journey.last_woke_at(self, checkpoint: Int) -> Part? {
   if @choice_at(checkpoint) is some(part) { part } else { @reminder_at(checkpoint) }
 }

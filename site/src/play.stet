@@ -44,6 +44,8 @@ pub fn Play.new(take journey: Journey) -> Play {
     result.eyed == part
   }
 
+  claim if result.journey.last_time() is some(part) { result.eyed == part }
+
   attempt = if journey.has_arrived {
     Attempt(journey.body(), x: journey.stretch().ground.length)
   } else {
@@ -60,7 +62,7 @@ fn staged(take journey: Journey, take attempt: Attempt) -> Play {
 
   var eyed: Part? = none
   if journey.phase() == :choosing {
-    part = journey.choice_at(journey.at) else journey.body().choices()[0]
+    part = journey.choice_at(journey.at) else journey.last_time() else journey.body().choices()[0]
     attempt.creature.reshape(journey.body().waking(part))
     eyed = part
   }
@@ -106,6 +108,10 @@ pub fn Play.arrive(edit self) -> Bool {
   claim every n in 0..@journey.stages.size {
     n == @journey.at or identical(@journey.stages[n], (old @journey.stages)[n])
   }
+
+  // A remembered part is tried on, and is still only a reminder.
+  claim if result and @journey.last_time() is some(part) { @eyed == part }
+  claim @journey.reminders == old @journey.reminders
 
   if @journey.has_arrived or not @attempt.has_crossed(@journey.stretch().ground) { return false }
   var journey = @journey

@@ -1,4 +1,5 @@
 // The few words in the sky that say what's happening, and what to do about it.
+import ../body { Part }
 import ../finds
 import ../game
 import ../glass
@@ -14,6 +15,10 @@ live lines: Lines? = match game.journey.phase() {
 
 fn at_checkpoint() -> Lines {
   heading = "A patch of sunlight"
+  if game.journey.last_time() is some(part) {
+    return Lines { heading, detail: "Last time you woke {name_on_card(part)} here." }
+  }
+
   opening = if game.journey.at + 1 == glass.first_stretch {
     "Sea glass lies ahead, to take as a gift."
   } else {
@@ -23,12 +28,13 @@ fn at_checkpoint() -> Lines {
   earlier = game.journey.choice_at(game.journey.at)
     else return Lines { heading, detail: "{opening} Pick a card, or use ← → and Enter." }
 
-  name = words.part_name(game.journey.body().waking(earlier), earlier)
   Lines {
     heading,
-    detail: "You woke {name} here. Wake something else, and the way on starts afresh.",
+    detail: "You woke {name_on_card(earlier)} here. Wake something else, and the way on starts afresh.",
   }
 }
+
+fn name_on_card(part: Part) -> Text { words.part_name(game.journey.body().waking(part), part) }
 
 fn before_setting_off() -> Lines {
   if game.journey.at == 0 {

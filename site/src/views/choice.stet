@@ -13,13 +13,17 @@ pub view Choice() {
   <section class="choice" aria-label="Parts that can wake">
     <div class="cards" class.untouchable={controls.expects_stray_taps}>
       for part in game.journey.body().choices() {
-        <Card part={part} was_chosen={@earlier == part}/>
+        <Card
+          part={part}
+          was_chosen={@earlier == part}
+          is_remembered={game.journey.last_time() == part}
+        />
       }
     </div>
   </section>
 }
 
-view Card(part: Part, was_chosen: Bool) {
+view Card(part: Part, was_chosen: Bool, is_remembered: Bool) {
   live body = game.journey.body().waking(part)
   live title = "Wake {words.part_name(@body, part)}"
 
@@ -34,6 +38,7 @@ view Card(part: Part, was_chosen: Bool) {
     on.click={game.wake(part)}
   >
     if was_chosen { <mark>"Your choice"</mark> }
+    if is_remembered { <mark>"Last time"</mark> }
     <span class="picture"><Portrait body={@body} newest={part}/></span>
     <strong>{@title}</strong>
     <span id="about-{part.name}">

@@ -1,5 +1,8 @@
-import test_tabs { becomes_true, css, role, wait }
-import ../player { cross, offers, open_game, parts_drawn, place_of, resume }
+import test_tabs { BrowserTab, becomes_true, css, role, wait }
+import ../finds { shelf_in, walker }
+import ../journey { changed, finished }
+import ../player { cross, offers, open_game, open_saved, parts_drawn, place_of, resume }
+import ../saved { Saved }
 
 with test_tabs
 
@@ -140,4 +143,89 @@ test "just the hand's card says that it holds glass, on a phone too" {
   wait(1s)
   expect tab.is_visible("Holds glass") and tab.count(css(".knack")) == 1
   expect tab.bounding_box(css(".knack")).overlaps(tab.bounding_box("Wake a hand"))
+}
+
+// Each mark, and then the title of the card that it's on.
+pub fn marks(tab: BrowserTab) -> List<Text> {
+  tab.texts(css(".offer mark, .offer:has(mark) strong"))
+}
+
+fn sky(tab: BrowserTab) -> List<Text> { tab.texts(css(".caption p")) }
+
+test "after one change, Enter alone wakes the rest of the body, but only when it's pressed" {
+  set_time_limit(5m)
+  tab = open_saved(Saved.of(finished(walker, [3, 1, 2, 3])))
+  tab.click("Go to checkpoint 4, where a second foot woke")
+  tab.click("Wake an arm")
+  expect parts_drawn(tab) == [1, 0, 2, 1, 0, 0]
+
+  cross(tab)
+  wait(5s)
+  expect offers(tab) == ["Wake a second arm", "Wake a hand", "Wake a second foot", "Wake a neck"]
+  expect marks(tab) == ["Last time", "Wake a neck"] and parts_drawn(tab) == [1, 0, 2, 1, 1, 0]
+  expect sky(tab) == ["Last time you woke a neck here."]
+  tab.press("enter")
+
+  cross(tab)
+  expect marks(tab) == ["Last time", "Wake a head"]
+  tab.press("enter")
+
+  cross(tab)
+  expect tab.count(css(".ghost")) == 7
+  expect parts_drawn(tab, figure: ".ghost:nth-child(7)") == [1, 0, 2, 1, 1, 1]
+  expect shelf_in(tab)[0] == "2 of 19 found"
+}
+
+test "another card can be picked, and is then the choice, while the later reminders stay" {
+  set_time_limit(5m)
+  tab = resume([:leg, :leg, :arm, :arm, :foot, :foot], has_arrived: true)
+  tab.click("Go to checkpoint 3, where an arm woke")
+  tab.click("Wake a neck")
+  cross(tab)
+  expect marks(tab) == ["Last time", "Wake an arm"]
+  expect sky(tab) == ["Last time you woke an arm here."]
+
+  tab.click("Wake a head")
+  cross(tab)
+  expect marks(tab) == ["Last time", "Wake a foot"]
+
+  tab.click("Go to checkpoint 4, where a head woke")
+  expect marks(tab) == ["Your choice", "Wake a head"]
+
+  tab.click(css("nav button:nth-of-type(5)"))
+  expect marks(tab) == ["Last time", "Wake a foot"]
+  tab.press("enter")
+  cross(tab)
+  expect marks(tab) == ["Last time", "Wake a second foot"]
+}
+
+test "after two changes, the reminders lead to a body that has both" {
+  set_time_limit(5m)
+  tab = open_saved(Saved.of(changed(walker, 3, :arm)))
+  tab.click("Go to checkpoint 3, where a foot woke")
+  tab.click("Wake an arm")
+  for name in ["a second arm", "a neck", "a head"] {
+    cross(tab)
+    expect marks(tab) == ["Last time", "Wake {name}"]
+    tab.press("enter")
+  }
+
+  cross(tab)
+  expect tab.is_visible("Together") and parts_drawn(tab) == [2, 0, 2, 0, 1, 1]
+}
+
+test "a reminder whose part can't wake marks no card, until another choice makes room for it" {
+  set_time_limit(120s)
+  tab = resume([:leg, :foot])
+  tab.click("Go to checkpoint 1, where a leg woke")
+  tab.click("Wake an arm")
+  cross(tab)
+  expect marks(tab) == [] and tab.is_focused("Wake a second arm")
+  expect sky(tab) == ["It's warm enough to wake one part. Pick a card, or use ← → and Enter."]
+
+  tab.click("Go to checkpoint 1, where an arm woke")
+  tab.click("Wake a leg")
+  cross(tab)
+  tab.reload()
+  expect marks(tab) == ["Last time", "Wake a foot"] and tab.is_focused("Wake a foot")
 }
