@@ -23,6 +23,8 @@ fn save_in(tab: BrowserTab) -> Saved? { json.try_decode<Saved>(try tab.stored(:l
 
 fn expect_to_show(tab: BrowserTab, model: Journey) {
   expect tab.count(css("nav button:enabled")) == Saved.of(model).tumbles.size
+  expect tab.count(css("nav .faint"))
+    == List.filled_by(6, n => model.foresee(n)).count(it => it is not none)
   cards = if model.phase() == :choosing { model.body().choices() } else { [] }
   expect tab.count(css(".offer")) == cards.size
   for part in cards { expect tab.count(css("#about-{part.name}")) == 1 }

@@ -108,11 +108,35 @@ pub fn Journey.reminder_at(self, checkpoint: Int) -> Part? {
 // The reminder for the choice that's open, if its part is on offer.
 pub fn Journey.last_time(self) -> Part? {
   claim every part: Part {
-    (result == part) == (@phase() == :choosing and @reminder_at(@at) == part and @body().can_wake(part))
+    (result == part)
+      == (@phase() == :choosing and @reminder_at(@at) == part and @body().can_wake(part))
   }
 
   part = try @reminder_at(@at)
   if @phase() == :choosing and @body().can_wake(part) { part } else { none }
+}
+
+// A checkpoint's reminder, and the body that following the reminders that far would give. One whose
+// part couldn't wake by then gives none, and is passed over on the way to those after it.
+pub fn Journey.foresee(self, checkpoint: Int) -> (Part, Body)? {
+  claim if result is some((part, _)) { @reminder_at(checkpoint) == part }
+
+  // Where the choice is open, the trail agrees with the cards.
+  claim if checkpoint == @at and @phase() == :choosing {
+    match result {
+      none => @last_time() is none
+      some((part, body)) => @last_time() == part and body.grew_from(@body(), part)
+    }
+  }
+
+  part = try @reminder_at(checkpoint)
+  first = @stages.size - 1
+  var body = @stages[first].body()
+  for earlier in @reminders[..checkpoint - first] {
+    if body.can_wake(earlier) { body = body.waking(earlier) }
+  }
+
+  if body.can_wake(part) { (part, body.waking(part)) } else { none }
 }
 
 spec fn Journey.last_woke_at(self, checkpoint: Int) -> Part? {

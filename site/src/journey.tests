@@ -139,3 +139,23 @@ test "each checkpoint with no choice remembers the part that last woke there" (t
     }
   }
 }
+
+test "following the reminders passes over one that can't wake, until there's room for it" {
+  var journey = changed([:leg, :leg, :foot, :foot, :neck, :head], 0, :arm)
+  expect List.filled_by(7, n => journey.foresee(n)) == [
+    none,
+    (:leg, body_of([:arm, :leg])),
+    (:foot, body_of([:arm, :leg, :foot])),
+    none,
+    (:neck, body_of([:arm, :leg, :foot, :neck])),
+    (:head, body_of([:arm, :leg, :foot, :neck, :head])),
+    none,
+  ]
+
+  for _ in 0..2 {
+    journey.arrive(Crossing { tumbles: 1 })
+    expect journey.wake(:leg)
+  }
+
+  expect journey.foresee(3) == (:foot, body_of([:arm, :leg, :leg, :foot]))
+}

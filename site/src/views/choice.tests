@@ -191,8 +191,9 @@ test "another card can be picked, and is then the choice, while the later remind
 
   tab.click("Go to checkpoint 4, where a head woke")
   expect marks(tab) == ["Your choice", "Wake a head"]
+  expect tab.is_disabled("Still ahead: checkpoint 6, where a second foot woke last time")
 
-  tab.click(css("nav button:nth-of-type(5)"))
+  tab.click("Go to checkpoint 5, where a foot woke last time")
   expect marks(tab) == ["Last time", "Wake a foot"]
   tab.press("enter")
   cross(tab)

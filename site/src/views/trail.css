@@ -13,7 +13,8 @@ nav {
 
 .stop { display: flex; flex: none; align-items: center; justify-content: center; width: min(2.5rem, 9vw); height: min(2.5rem, 9vw); border-radius: 50%; color: #b4661a }
 button:enabled:hover, [aria-current="step"] { background: #fff; box-shadow: 0 0 0 2px #e5a132 }
-button:disabled { opacity: .4 }
+button:disabled, button:enabled .faint { opacity: .4 }
+.faint { width: 100%; height: 100% }
 button.other-log { --wood: var(--other-wood); opacity: 1; scale: -1 1 }
 
 .track { position: relative; flex: 1; height: 3px; margin: 0 2px; border-radius: 2px; background: #4d382b26 }

@@ -52,6 +52,8 @@ view Stop(checkpoint: Int) {
       <Portrait body={Body.bare()} is_asleep={not game.journey.has_reached(checkpoint)}/>
     } else if game.journey.choice_at(checkpoint) is some(part) {
       <Portrait body={game.journey.stages[checkpoint + 1].body()} newest={part}/>
+    } else if game.journey.foresee(checkpoint) is some((part, body)) {
+      <span class="faint"><Portrait body={body} newest={part}/></span>
     } else {
       <Icon name={icons.sun}/>
     }
@@ -60,8 +62,11 @@ view Stop(checkpoint: Int) {
 
 fn label(checkpoint: Int) -> Text {
   place = if checkpoint == grown_size { "the other log" } else { "checkpoint {checkpoint + 1}" }
-  if not game.journey.has_reached(checkpoint) { return "Still ahead: {place}" }
+  lead = if game.journey.has_reached(checkpoint) { "Go to {place}" } else { "Still ahead: {place}" }
+  if game.journey.foresee(checkpoint) is some((part, body)) {
+    return "{lead}, where {words.part_name(body, part)} woke last time"
+  }
 
-  part = game.journey.choice_at(checkpoint) else return "Go to {place}"
-  "Go to {place}, where {words.part_name(game.journey.stages[checkpoint + 1].body(), part)} woke"
+  part = game.journey.choice_at(checkpoint) else return lead
+  "{lead}, where {words.part_name(game.journey.stages[checkpoint + 1].body(), part)} woke"
 }
