@@ -1,6 +1,7 @@
 // The shelf, with a place for each grown body.
 import icons { Icon }
 import widgets/dialog
+import widgets/floating
 import ../body { Body }
 import ../finds
 import ../game
@@ -10,6 +11,8 @@ import ../words
 import ./figure { Portrait }
 
 pub view ShelfDialog() {
+  var named: Int? = none
+
   <dialog.Dialog class="shelf" aria-labelledby="shelf-title" on.close={game.close_shelf()}>
     <header>
       <hgroup>
@@ -19,22 +22,37 @@ pub view ShelfDialog() {
       <button on.click={game.close_shelf()}>"Close"</button>
     </header>
     <ul>
-      for n, body in grown_bodies key n { <Place body={body}/> }
+      for n, body in grown_bodies key n {
+        <Place
+          body={body}
+          is_named={@named == n}
+          on.ask={@named = n}
+          on.leave={if @named == n { @named = none }}
+        />
+      }
     </ul>
+    if @named is some(n) { <Name key={n} body={grown_bodies[n]}/> }
   </dialog.Dialog>
 }
 
-view Place(body: Body) {
+// A finger or a pen leaves as soon as it lifts, so the name has to outlast that.
+view Place(body: Body, is_named: Bool, on.ask, on.leave) {
   live best = finds.all.best(body)
 
   <li
     class={if @best is none { "silhouette" } else { "found" }}
     class.perfect={@best == per_journey}
+    class.named={is_named}
+    on.pointerenter={on.ask()}
+    on.pointerleave={if not (event.touch or event.pen) { on.leave() }}
   >
     <span
       class="picture"
       role="img"
-      aria-label={if @best is none { "Not found yet" } else { words.parts_of(body) }}
+      tabindex="0"
+      aria-label={words.parts_of(body)}
+      on.focus={on.ask()}
+      on.blur={on.leave()}
     >
       <Portrait body={body}/>
     </span>
@@ -45,6 +63,19 @@ view Place(body: Body) {
         }
         "{best} of {per_journey}"
       </span>
+    } else {
+      <span class="sr-only">"Not found yet"</span>
     }
   </li>
+}
+
+// This isn't a tooltip, since a tap doesn't show one.
+view Name(body: Body) {
+  <floating.Panel
+    id="shelf-name"
+    anchor={:element(".shelf .named")}
+    placement={floating.Placement { align: :center }}
+  >
+    <span class="name" aria-hidden="true">{words.parts_of(body)}</span>
+  </floating.Panel>
 }
