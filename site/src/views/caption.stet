@@ -72,10 +72,9 @@ fn hint() -> Lines? {
   }
 
   if not game.attempt.is_stuck() { return none }
-  Lines {
-    heading: "Stuck?",
-    detail: "Back up with ←, and take a run at it. Or retry the stretch with R.",
-  }
+  var detail = "Back up with ←, and take a run at it. Or retry the stretch with R."
+  if game.attempt.has_gauge() { detail += " Holding on through a tumble can get the log up." }
+  Lines { heading: "Stuck?", detail }
 }
 
 pub view Caption() {
