@@ -5,6 +5,8 @@ import ./routes { way_for }
 import ./scout { can_be_crossed, passes_trial }
 import ./stretch { Stretch }
 
+part proofs/journey
+
 // What the log carried as it arrived, and how often it tumbled on the way.
 pub data Crossing { glass: Size = 0, tumbles: Size }
 
@@ -96,7 +98,13 @@ pub fn Journey.choice_at(self, checkpoint: Int) -> Part? {
   if 0 <= checkpoint < @stages.size - 1 { @stages[checkpoint + 1].woke } else { none }
 }
 
-pub fn Journey.parts_woken(self) -> List<Part> { @stages.filter_map(stage => stage.woke) }
+pub fn Journey.parts_woken(self) -> List<Part> {
+  claim result.size == @stages.size - 1
+  claim every n in 0..result.size { @choice_at(n) == result[n] }
+
+  proof parts_line_up(@stages)
+  @stages.filter_map(stage => stage.woke)
+}
 
 // The part that last woke at a checkpoint that has no choice now. It may no longer be able to wake.
 pub fn Journey.reminder_at(self, checkpoint: Int) -> Part? {

@@ -41,7 +41,6 @@ spec fn Saved.describes(self, journey: Journey) -> Bool {
 pub fn Saved.of(journey: Journey) -> Saved {
   claim result.describes(journey)
 
-  proof parts_line_up(journey.stages)
   proof bests_line_up(journey.stages)
   bests = journey.stages.filter_map(stage => stage.best)
   Saved {
@@ -82,6 +81,12 @@ pub fn Saved.restore(self) -> Journey {
 
 fn Saved.replay(self) -> Journey {
   claim result.at == result.stages.size - 1
+  claim result.stages.size - 1 <= @parts.size
+  claim every n in 1..result.stages.size { result.stages[n].woke == @parts[n - 1] }
+  claim every n in 0..result.stages.size {
+    result.stages[n].best is none or result.stages[n].best == @best(n)
+  }
+
   claim every original: Journey {
     if @has_stages_of(original) { @has_stages_of(result) }
   }

@@ -1,17 +1,6 @@
 // The lemmas behind saving. A save's lists line up with the stages, and determine them.
 part of saved
 
-proof fn parts_line_up(stages: [Stage]) {
-  require stages.size > 0
-  require every n in 0..stages.size { (stages[n].woke is none) == (n == 0) }
-
-  spec parts = stages.filter_map(stage => stage.woke)
-  claim parts.size == stages.size - 1
-  claim every n in 0..parts.size { stages[n + 1].woke == parts[n] }
-
-  if stages.size > 1 { parts_line_up(stages[..stages.size - 1]) }
-}
-
 proof fn bests_line_up(stages: [Stage]) {
   require every n in 0..stages.size - 1 { stages[n].best is not none }
 
