@@ -52,6 +52,8 @@ These are proved. Each proof covers the calls that return, and none rules out a 
 - **There's always a choice** of at least two parts, and none that's offered is refused (body.stet, journey.stet).
 - **No checkpoint is skipped.** All those behind the log are reached. Arriving reaches just that one, and the other stretches keep their bests (journey.stet). In play, the log arrives when it's at the end of its stretch, and only then (play.stet).
 - **Going back to a checkpoint restores that choice.** It's open again to the body that first faced it, with what was chosen remembered. Choosing the same gives the same body and stretch, and keeps the later checkpoints. Choosing differently leaves them unreached (journey.stet).
+- **Each later checkpoint remembers the part that last woke there,** whichever part wakes before it, and gains no other. Arriving and going back leave the reminders alone, and a new journey has none (journey.stet). At an open choice, the remembered part is tried on if it can wake (play.stet). The faint bodies farther along the trail are only tested.
+- **A reminder never wakes a part, reaches a checkpoint or earns glass by itself.** Trying its part on leaves the journey as it was (play.stet). From any save, even a damaged one, only its choices wake parts, and only its crossings reach or earn anything (saved.stet, journey.stet). That the page waits for Enter or a click is only tested.
 - **The creature that you move has the journey's body.** Only while you choose does it try on a part, and just the one that you're looking at (play.stet). The physics and the pose get just that body's limbs, hands, feet and head (creature.stet, pose.stet).
 - **The ending has one ghost for every body** of the journey, from the bare log to the last, each with that body's limbs. There are none before the end (play.stet, procession.stet).
 - **Every stretch can be crossed by the body that faces it.** Some keys take the player's log from its start to the far end within 32 seconds (scout.stet, play.stet). The proof lets the keys change 120 times a second, so other frame rates are only tested.
@@ -59,7 +61,7 @@ These are proved. Each proof covers the calls that return, and none rules out a 
 - **A tick of play only spills glass if the log has just tumbled,** and then it leaves one piece for each hand. A falling piece isn't picked up before it has landed (attempt.stet, glass.stet). When a piece is picked up, and when and where it lands, are only tested.
 - **A crossing earns what the log carries, and each stretch keeps its best.** Crossing again never lowers the total, which is never over 12 (journey.stet, play.stet).
 - **No change to the shelf takes a body off it or lowers its best.** Recording a total keeps the higher one, and touches no other body (shelf.stet). Recording at the right times, and saving the shelf, are only tested.
-- **A journey comes back just as it was saved** (saved.stet). The proof stops at the saved record. Writing that to the browser as JSON, and doing so at the right times, are only tested.
+- **A journey comes back just as it was saved,** reminders included (saved.stet). The proof stops at the saved record. Writing that to the browser as JSON, and doing so at the right times, are only tested.
 - **Start over only runs after the player has said yes** to a question (app.stet). That nothing else throws a journey away is only tested.
 - **A note is only played once the speaker has said that it's running,** so that notes don't pile up while the browser holds the sound back (sound.stet).
 
@@ -74,7 +76,7 @@ These are only tested too:
 - The physics. Each of the 83 bodies goes the way that it's pushed, and every limb paddles with either key. On level sand, waking a part never adds tumbles, and every grown body walks.
 - Each part does something itself. Every body that has just woken one is dropped on sand and into water beside a twin, which has the same stance and balance but not the part, and they tumble differently in at least one fall. On the smallest body that can have it, each kind of part swims farther, a hand or a foot climbs farther, a neck vaults, and a head breaks a fall.
 - Resting partway along a stretch, or pressing keys at random, doesn't strand the log. Each test run tries some 7,000 runs of keys, from all along every stretch. That's still a sample, so after changing the physics or the routes, also run `stet test site/src/stretch.tests --for 90s`.
-- The page itself: the controls, calling the right rule for each of them and for each frame, and drawing the poses, the terrain and the offers that the rules give it. Where the ghosts stand, and that they can be seen, are only tested too.
+- The page itself: the controls, calling the right rule for each of them and for each frame, and drawing the poses, the terrain, the offers and the reminders that the rules give it. The names on the shelf, where the ghosts stand, and that they can be seen, are only tested too.
 - Tabs share one journey and one shelf, even a tab that slept through a save. If two save within a few milliseconds, the later wins.
 
 Muting and the chime's notes are tested with a fake speaker, and the real one only for errors. Nobody has listened to it. On a touch screen the first hold is silent, since a browser allows no sound until a finger has lifted.
@@ -91,4 +93,4 @@ Muting and the chime's notes are tested with a fake speaker, and the real one on
 
 In site/src, game.stet, finds.stet, controls.stet and sound.stet hold the page's state, app.stet and views/ draw it, and speaker.stet plays its notes. The other files are plain functions. Start at journey.stet and play.stet for the rules, at glass.stet and shelf.stet for the gift, or at gait.stet and creature.stet for the movement.
 
-It uses Stet's look, icons, dialog, tooltips, shortcuts and list keys. The two moving keys don't go through widgets/shortcuts, which hears presses but not holds. The shelf is a list of pictures with nothing to sort, so it isn't a table. Hints are written in the sky and not as toasts, since each should last just as long as its cause.
+It uses Stet's look, icons, dialog, tooltips, floating panel, shortcuts and list keys. The two moving keys don't go through widgets/shortcuts, which hears presses but not holds. The shelf is a list of pictures with nothing to sort, so it isn't a table. Its names are in a floating panel, since a tap shows neither a tooltip nor a hover card. Hints are written in the sky and not as toasts, since each should last just as long as its cause.
