@@ -43,17 +43,13 @@ view Place(body: Body, is_named: Bool, on.ask, on.leave) {
     class={if @best is none { "silhouette" } else { "found" }}
     class.perfect={@best == per_journey}
     class.named={is_named}
+    tabindex="0"
+    on.focus={on.ask()}
+    on.blur={on.leave()}
     on.pointerenter={on.ask()}
     on.pointerleave={if not (event.touch or event.pen) { on.leave() }}
   >
-    <span
-      class="picture"
-      role="img"
-      tabindex="0"
-      aria-label={words.parts_of(body)}
-      on.focus={on.ask()}
-      on.blur={on.leave()}
-    >
+    <span class="picture" role="img" aria-label={words.parts_of(body)}>
       <Portrait body={body}/>
     </span>
     if @best is some(best) {

@@ -41,6 +41,9 @@ test "a body that's found is named too, and only the others are called not found
   tab.press("b")
   tab.hover(css(".found .best"))
   expect name_shown(tab) == [walkers_name]
+  tab.click(css(".found .picture"))
+  tab.click(css(".found .best"))
+  expect name_shown(tab) == [walkers_name]
   expect tab.count(css(".shelf li", text: "Not found yet")) == 18
 
   tab.press("escape")
