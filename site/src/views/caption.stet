@@ -28,9 +28,10 @@ fn at_checkpoint() -> Lines {
   earlier = game.journey.choice_at(game.journey.at)
     else return Lines { heading, detail: "{opening} Pick a card, or use ← → and Enter." }
 
+  name = name_on_card(earlier)
   Lines {
     heading,
-    detail: "You woke {name_on_card(earlier)} here. Wake something else, and the way on starts afresh.",
+    detail: "You woke {name} here. Wake something else, and the way on starts afresh.",
   }
 }
 
