@@ -45,27 +45,28 @@ Three rules must always hold. No piece is made, lost or counted twice. Every bod
 
 ## The rules that it keeps
 
-These are proved. Each proof covers the calls that return, and none rules out a panic.
+These are proved, except where a line says otherwise. The proofs don't rule out a crash. Nor do they cover what the page draws, or that each key, click and frame runs the right rule, which are only tested.
 
 - **Each checkpoint wakes exactly one part.** It's the one that was chosen, and nothing wakes between checkpoints (journey.stet).
 - **A hand or a foot never wakes before its limb,** nor the head before the neck (body.stet).
 - **There's always a choice** of at least two parts, and none that's offered is refused (body.stet, journey.stet).
 - **No checkpoint is skipped.** All those behind the log are reached. Arriving reaches just that one, and the other stretches keep their bests (journey.stet). In play, the log arrives when it's at the end of its stretch, and only then (play.stet).
-- **Going back to a checkpoint restores that choice.** It's open again to the body that first faced it, with what was chosen remembered. Choosing the same gives the same body and stretch, and keeps the later checkpoints. Choosing differently leaves them unreached (journey.stet).
-- **Each later checkpoint remembers the part that last woke there,** whichever part wakes before it, and gains no other. Arriving and going back leave the reminders alone, and a new journey has none (journey.stet). At an open choice, the remembered part is tried on if it can wake (play.stet). The faint bodies farther along the trail are only tested.
-- **A reminder never wakes a part, reaches a checkpoint or earns glass by itself.** Trying its part on leaves the journey as it was (play.stet). From any save, even a damaged one, only its choices wake parts, and only its crossings reach or earn anything (saved.stet, journey.stet). That the page waits for Enter or a click is only tested.
-- **The creature that you move has the journey's body.** Only while you choose does it try on a part, and just the one that you're looking at (play.stet). The physics and the pose get just that body's limbs, hands, feet and head (creature.stet, pose.stet).
+- **Going back to a checkpoint restores that choice.** The log has the body that it first arrived with, and tries on the part that was chosen. Choosing the same gives the same body and stretch, and keeps the later checkpoints. Choosing differently leaves them unreached (journey.stet, play.stet).
+- **Each later checkpoint remembers the part that last woke there,** whatever you choose before it. One where nothing has woken has no reminder, and a new journey has none. Arriving and going back leave the reminders alone (journey.stet). When a choice opens, the log tries on the remembered part, if that can wake (play.stet). The faint bodies farther along the trail are only tested.
+- **A reminder never wakes a part, reaches a checkpoint or earns glass by itself.** Trying its part on leaves the journey as it was (play.stet). Opening a save, even a damaged one, gives no part, checkpoint or glass for its reminders (saved.stet, journey.stet).
+- **The creature that you move has the journey's body.** Only while you choose does it try on a part, and just the one that you're looking at (play.stet). It's moved and posed with just that body's limbs, hands, feet and head (creature.stet, pose.stet).
 - **The ending has one ghost for every body** of the journey, from the bare log to the last, each with that body's limbs. There are none before the end (play.stet, procession.stet).
-- **Every stretch can be crossed by the body that faces it.** Some keys take the player's log from its start to the far end within 32 seconds (scout.stet, play.stet). The proof lets the keys change 120 times a second, so other frame rates are only tested.
-- **No piece of glass is made, lost or counted twice.** While the log travels, its stretch has just its three, or none on the first three stretches, and each is lying, falling or carried. Every new attempt has them lying in their first places (glass.stet, play.stet).
-- **A tick of play only spills glass if the log has just tumbled,** and then it leaves one piece for each hand. A falling piece isn't picked up before it has landed (attempt.stet, glass.stet). When a piece is picked up, and when and where it lands, are only tested.
-- **A crossing earns what the log carries, and each stretch keeps its best.** Crossing again never lowers the total, which is never over 12 (journey.stet, play.stet).
-- **No change to the shelf takes a body off it or lowers its best.** Recording a total keeps the higher one, and touches no other body (shelf.stet). Recording at the right times, and saving the shelf, are only tested.
-- **A journey comes back just as it was saved,** reminders included (saved.stet). The proof stops at the saved record. Writing that to the browser as JSON, and doing so at the right times, are only tested.
+- **No piece of glass is made, lost or counted twice on a stretch.** The last four stretches always have three pieces, each lying, falling or carried, and the others have none. Every new attempt has them lying in their first places (glass.stet, play.stet). That a spilled piece lands where the log can get it back is only tested.
+- **Only a tumble spills glass,** and each hand keeps one piece. A falling piece isn't picked up before it has landed (attempt.stet, glass.stet). What counts as a tumble, and when a piece is picked up, are only tested.
+- **A crossing earns what the log carries, and each stretch keeps its best.** Crossing again never lowers the total, which is never over 12 (journey.stet, play.stet). That the total is the sum of those bests, each counted once, is only tested.
+- **No change to the shelf takes a body off it or lowers its best.** Recording a total keeps the higher one, and touches no other body (shelf.stet). Recording at the right times, and saving the shelf, are only tested. If the saved shelf is damaged, it opens empty.
+- **A journey comes back just as it was saved,** reminders included, though a stretch that was under way starts again (saved.stet). Saving at the right times, keeping the save in the browser, and opening one from an older version are only tested.
 - **Start over only runs after the player has said yes** to a question (app.stet). That nothing else throws a journey away is only tested.
 - **A note is only played once the speaker has said that it's running,** so that notes don't pile up while the browser holds the sound back (sound.stet).
 
-**Every stretch is tested for the body that will cross it.** This rule is checked on every call, and the proof that it can be crossed rests on that. Before a stretch is shown, two unseen scouts play it with that body, just as a player would. One hurries and one dawdles, and the terrain is lowered until both get across. It's proved that no stretch skips that trial. That some height always passes is only tested, for all 181 stretches that the choices lead to. So is that each keeps its landforms, at half their height or more, since level sand would meet the proofs.
+**Every stretch is tested for the body that will cross it.** This rule is checked on every call. Before a stretch is shown, two unseen scouts play it with that body and the player's two keys. One hurries and one dawdles. The terrain is lowered until both get across, and if they never did, the game would stop with an error.
+
+It's proved that no stretch skips that trial, and so that some run of keys takes the log from its start to its end within 32 seconds (stretch.stet, scout.stet, play.stet). That run may change keys 120 times a second. Crossing at a person's pace is only tested. Tests also show that all 181 stretches that the choices lead to pass the trial, and keep their dunes, rocks and pools at half their height or more.
 
 These are only tested too:
 
@@ -76,7 +77,7 @@ These are only tested too:
 - The physics. Each of the 83 bodies goes the way that it's pushed, and every limb paddles with either key. On level sand, waking a part never adds tumbles, and every grown body walks.
 - Each part does something itself. Every body that has just woken one is dropped on sand and into water beside a twin, which has the same stance and balance but not the part, and they tumble differently in at least one fall. On the smallest body that can have it, each kind of part swims farther, a hand or a foot climbs farther, a neck vaults, and a head breaks a fall.
 - Resting partway along a stretch, or pressing keys at random, doesn't strand the log. Each test run tries some 7,000 runs of keys, from all along every stretch. That's still a sample, so after changing the physics or the routes, also run `stet test site/src/stretch.tests --for 90s`.
-- The page itself: the controls, calling the right rule for each of them and for each frame, and drawing the poses, the terrain, the offers and the reminders that the rules give it. The names on the shelf, where the ghosts stand, and that they can be seen, are only tested too.
+- The page waits for Enter or a click before it wakes a part. It draws the poses, the terrain, the cards and the reminders that the rules give it, names each place on the shelf, and puts the ghosts where they can be seen.
 - Tabs share one journey and one shelf, even a tab that slept through a save. If two save within a few milliseconds, the later wins.
 
 Muting and the chime's notes are tested with a fake speaker, and the real one only for errors. Nobody has listened to it. On a touch screen the first hold is silent, since a browser allows no sound until a finger has lifted.
