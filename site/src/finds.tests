@@ -2,7 +2,7 @@ import json
 import test_tabs { BrowserTab, css, role, wait }
 import ./body { Part, body_of }
 import ./journey { Crossing, finished }
-import ./player { open_game, open_saved, parts_drawn, place_of, resume }
+import ./player { go_carefully, open_game, open_saved, parts_drawn, place_of, resume }
 import ./saved { Saved }
 
 with test_tabs
@@ -73,16 +73,68 @@ test "a tab that slept through another's finds doesn't undo them, and a 12 is ma
   expect shelf_in(tab) == ["2 of 19 found", "4 of 12", "Perfect: 12 of 12"]
 }
 
-test "glass that's earned on going back is shelved once it has been to the other log" {
+pub fn open_walker() -> BrowserTab { open_saved(Saved.of(finished(walker, [3, 1, 2, 3]))) }
+
+// Wakes the part that's offered by this card, and brings three pieces to the next checkpoint.
+fn cross_carefully(tab: BrowserTab, card: Str) {
+  tab.click(card)
+  go_carefully(tab, "right", () => not tab.is_visible("Go right"))
+  wait(1s)
+}
+
+fn improve_the_whaleback(tab: BrowserTab) {
+  tab.click("Go to checkpoint 4, where a second foot woke")
+  cross_carefully(tab, "Wake a second foot")
+  expect tab.is_visible("Total 11 of 12")
+}
+
+fn news_in(tab: BrowserTab) -> List<Text> { tab.texts(css(".caption strong")) }
+
+test "a better total is shelved at the checkpoint, and outlasts a different choice" {
+  set_time_limit(5m)
+  tab = open_walker()
+  other = open_game()
+  other.hide()
+  improve_the_whaleback(tab)
+  expect shelf_in(tab) == ["1 of 19 found", "11 of 12"]
+  expect news_in(tab) == ["A new best for your shelf!"]
+  other.show()
+  expect shelf_in(other) == ["1 of 19 found", "11 of 12"] and news_in(other) == []
+  other.close()
+
+  cross_carefully(tab, "Wake an arm")
+  expect tab.is_visible("Total 9 of 12") and news_in(tab) == []
+  expect shelf_in(tab) == ["1 of 19 found", "11 of 12"]
+}
+
+test "a best that was told at a checkpoint isn't news at the ending, and stays on the shelf" {
+  set_time_limit(5m)
+  tab = open_walker()
+  is_full = each(false, true)
+  tab.set_storage_full(is_full)
+  improve_the_whaleback(tab)
+  expect news_in(tab) == ["A new best for your shelf!"]
+  tab.click("Go to the other log")
+  expect tab.texts(css(".outcome > *")) == ["You brought 11 of 12 pieces of sea glass."]
+
+  tab.click("Go to checkpoint 5, where a neck woke")
+  expect news_in(tab) == []
+  tab.set_storage_full(false)
+  tab.click("Wake an arm")
+  tab.reload()
+  expect tab.is_visible("Total 6 of 12") and shelf_in(tab) == ["1 of 19 found", "11 of 12"]
+}
+
+test "a better total that was saved without being shelved counts as soon as it's opened" {
+  set_time_limit(120s)
   var journey = finished(walker, [3, 1, 2, 3])
   tab = open_saved(Saved.of(journey))
   expect journey.return_to(3) and journey.wake(:foot)
   journey.arrive(Crossing { glass: 3, tumbles: 0 })
-  tab.store(:local, "journey", json.encode(Saved.of(journey)))
-  expect tab.is_visible("Total 11 of 12") and shelf_in(tab) == ["1 of 19 found", "9 of 12"]
-
-  tab.click("Go to the other log")
-  expect shelf_in(tab) == ["1 of 19 found", "11 of 12"]
+  is_heard = each(true, false)
+  tab.store(:local, "journey", json.encode(Saved.of(journey)), is_heard: is_heard)
+  if not is_heard { tab.reload() }
+  expect tab.is_visible("Total 11 of 12") and shelf_in(tab) == ["1 of 19 found", "11 of 12"]
 }
 
 // A journey that was finished before there was glass, and is now at this checkpoint.
