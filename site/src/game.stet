@@ -1,6 +1,6 @@
 // The state of the game, and the loop that moves it.
 import storage
-import ./body { Part }
+import ./body { Part, grown_size }
 import ./controls
 import ./finds
 import ./journey { Journey }
@@ -28,6 +28,11 @@ pub live procession = @play.procession
 pub live eyed = @play.eyed
 pub live ground = @journey.stretch().ground
 pub live pose = @play.pose()
+
+// Whatever the player does next, the total that they can see is already safe on the shelf.
+tested claim if @journey.has_reached(grown_size) {
+  finds.all.best(@journey.stages[grown_size].body()) is some(best) and best >= @journey.total()
+}
 
 const look_ahead = 110.0
 

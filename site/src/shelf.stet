@@ -27,7 +27,9 @@ pub fn Shelf.found(self) -> Int { grown_bodies.count(body => @bests.has(body)) }
 pub fn finish_of(journey: Journey) -> (Body, Int)? {
   claim (result is not none) == journey.has_reached(grown_size)
   claim if journey.phase() == :ended { result == (journey.body(), journey.total()) }
-  claim if result is some((body, _)) { body.size() == grown_size }
+  claim if result is some((body, total)) {
+    body == journey.stages[grown_size].body() and body.size() == grown_size and total == journey.total()
+  }
 
   if not journey.has_reached(grown_size) { return none }
   (journey.stages[grown_size].body(), if journey.phase() == :ended { journey.total() } else { 0 })
