@@ -37,11 +37,12 @@ Two rules must always hold. A reminder never wakes a part, reaches a checkpoint 
 - A body of three to five parts has a gauge, which says "Let go!" 0.7 seconds before it loses its balance. If you do, it goes on saying so until the body is steady.
 - A crossing earns what the log carries as it arrives. Each stretch keeps its best: the most glass, and then the fewest tumbles. The journey's total is their sum, and is given to the other log.
 - Setting off, retrying and reloading each start with nothing carried, and all three pieces in their first places.
-- The shelf has each grown body that has reached the other log, with the best total that it has had there. Glass that's earned on going back counts once you return to the ending, on foot or by the trail. All tabs share the shelf, and it outlasts Start over. The ending calls a body or a best new just on the visit that shelved it.
+- The shelf has each grown body that has reached the other log, with its best total. While the other log is still reached, the journey's total counts for its finished body at once, wherever the log is. A journey that hasn't reached the other log shelves nothing. All tabs share the shelf, and it outlasts Start over.
+- A body or a best is called new just on the visit that shelved it. At a checkpoint the sky says "A new best for your shelf!", and the ending then doesn't repeat it.
 - Pointing at, focusing or tapping any place on the shelf names its parts, whether or not that body has been found.
 - A journey that was saved before there was glass opens where it was, with none. If it was finished, its body is on the shelf with 0.
 
-Three rules must always hold. No piece is made, lost or counted twice. Every body can bring all three across each stretch that offers them. Nothing that a player does takes a body off the shelf or lowers its best.
+Four rules must always hold. No piece is made, lost or counted twice. Every body can bring all three across each stretch that offers them. Nothing that a player does takes a body off the shelf or lowers its best. The shelf has the highest total that each body's journey has had while the other log was reached.
 
 ## The rules that it keeps
 
@@ -59,7 +60,7 @@ These are proved, except where a line says otherwise. The proofs don't rule out 
 - **No piece of glass is made, lost or counted twice on a stretch.** The last four stretches always have three pieces, each lying, falling or carried, and the others have none. Every new attempt has them lying in their first places (glass.stet, play.stet). That a spilled piece lands where the log can get it back is only tested.
 - **Only a tumble spills glass,** and each hand keeps one piece. A falling piece isn't picked up before it has landed (attempt.stet, glass.stet). What counts as a tumble, and when a piece is picked up, are only tested.
 - **A crossing earns what the log carries, and each stretch keeps its best.** Crossing again never lowers the total, which is never over 12 (journey.stet, play.stet). That the total is the sum of those bests, each counted once, is only tested.
-- **No change to the shelf takes a body off it or lowers its best.** Recording a total keeps the higher one, and touches no other body (shelf.stet). Recording at the right times, and saving the shelf, are only tested. If the saved shelf is damaged, it opens empty.
+- **No change to the shelf takes a body off it or lowers its best.** Recording a total keeps the higher one, and touches no other body. What's given to record is the finished body and the journey's whole total, wherever the log is, and nothing unless the other log is reached (shelf.stet). Recording at the right times, and saving the shelf, are only tested: after every event in the page's tests, the shelf has to have at least that total (game.stet). If the saved shelf is damaged, it opens empty.
 - **A journey comes back just as it was saved,** reminders included, though a stretch that was under way starts again (saved.stet). Saving at the right times, keeping the save in the browser, and opening one from an older version are only tested.
 - **Start over only runs after the player has said yes** to a question (app.stet). That nothing else throws a journey away is only tested.
 - **A note is only played once the speaker has said that it's running,** so that notes don't pile up while the browser holds the sound back (sound.stet).

@@ -1,4 +1,4 @@
-// The grown bodies that have reached the other log, and the most glass that each has had there.
+// The grown bodies that have reached the other log, and the best total that each has had.
 import json { Json }
 import ./body { Body, bodies_of_size, grown_size }
 import ./journey { Journey }
@@ -22,17 +22,18 @@ pub fn Shelf.best(self, body: Body) -> Int? { @bests.get(body) }
 
 pub fn Shelf.found(self) -> Int { grown_bodies.count(body => @bests.has(body)) }
 
-// The body that got to the other log, if one has, and the glass that it has there. A journey that
-// has gone back from its ending has none there until it returns.
+// The body that got to the other log, if one has, and the journey's total, wherever the log is now.
 pub fn finish_of(journey: Journey) -> (Body, Int)? {
   claim (result is not none) == journey.has_reached(grown_size)
   claim if journey.phase() == :ended { result == (journey.body(), journey.total()) }
   claim if result is some((body, total)) {
-    body == journey.stages[grown_size].body() and body.size() == grown_size and total == journey.total()
+    body == journey.stages[grown_size].body()
+      and body.size() == grown_size
+      and total == journey.total()
   }
 
   if not journey.has_reached(grown_size) { return none }
-  (journey.stages[grown_size].body(), if journey.phase() == :ended { journey.total() } else { 0 })
+  (journey.stages[grown_size].body(), journey.total())
 }
 
 pub fn Shelf.record(edit self, body: Body, total: Int) -> News? {

@@ -12,11 +12,11 @@ test "a body keeps its best total, whatever order its parts woke in" {
   expect shelf.record(again, 10) == :new_best and shelf.found() == 1
 }
 
-test "only a finished journey is shelved, and its glass only counts at the ending" {
+test "only a finished journey is shelved, and its glass counts wherever the log is" {
   expect finish_of(journey_through(walker)) is none
   var journey = finished(walker, [3, 1, 2, 3])
   expect finish_of(journey) == (body_of(walker), 9)
-  expect journey.return_to(1) and finish_of(journey) == (body_of(walker), 0)
+  expect journey.return_to(1) and finish_of(journey) == (body_of(walker), 9)
 }
 
 test "a full shelf comes back from JSON" {

@@ -86,6 +86,9 @@ pub view Caption() {
         <p>{lines.detail}</p>
       </hgroup>
     }
+    if game.journey.phase() == :choosing and finds.news == :new_best {
+      <strong class="news">"A new best for your shelf!"</strong>
+    }
     if game.journey.phase() == :ended { <Outcome/> }
   </div>
 }
