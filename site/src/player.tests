@@ -44,6 +44,15 @@ pub fn cross(tab: BrowserTab) {
   panic("the log didn't get across")
 }
 
+// Holds → over a stretch that needs no run-up, and stops in the frame that the log arrives.
+pub fn arrive(tab: BrowserTab) {
+  tab.key_down("right")
+  expect becomes_true(40s, () => not tab.is_visible("Go right"))
+  tab.key_up("right")
+}
+
+pub fn highlighted(tab: BrowserTab) -> List<Text> { tab.texts(css(".offer.eyed strong")) }
+
 // How many arms, hands, legs, feet, necks and heads are drawn in a figure.
 pub fn parts_drawn(tab: BrowserTab, figure: Str = ".player") -> List<Int> {
   ["arm", "hand", "leg", "foot", "neck", "head"].map(part => tab.count(css("{figure} .{part}")))

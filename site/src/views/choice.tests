@@ -1,7 +1,9 @@
 import test_tabs { BrowserTab, becomes_true, css, role, wait }
-import ../finds { shelf_in, walker }
+import ../finds { open_walker, shelf_in, walker }
 import ../journey { changed, finished }
-import ../player { cross, offers, open_game, open_saved, parts_drawn, place_of, resume }
+import ../player {
+  arrive, cross, highlighted, offers, open_game, open_saved, parts_drawn, place_of, resume,
+}
 import ../saved { Saved }
 
 with test_tabs
@@ -229,4 +231,41 @@ test "a reminder whose part can't wake marks no card, until another choice makes
   cross(tab)
   tab.reload()
   expect marks(tab) == ["Last time", "Wake a foot"] and tab.is_focused("Wake a foot")
+}
+
+test "one press too many, just after arriving, doesn't change an earlier choice" {
+  set_time_limit(120s)
+  tab = open_walker()
+  tab.click("Go to checkpoint 3, where a foot woke")
+  tab.click("Wake a foot")
+  arrive(tab)
+  wait(200ms)
+  tab.press(each("right", "d"))
+  expect highlighted(tab) == ["Wake a second foot"]
+  tab.press("enter")
+  expect parts_drawn(tab) == [0, 0, 2, 2, 0, 0] and tab.is_visible("Total 9 of 12")
+}
+
+test "the keys move the choice at once where no card is marked" {
+  set_time_limit(120s)
+  tab = open_game()
+  arrive(tab)
+  wait(200ms)
+  expect highlighted(tab) == ["Wake an arm"]
+  tab.press("right")
+  expect highlighted(tab) == ["Wake a leg"]
+}
+
+test "the keys move the choice at once after going by the trail, even if the log has just arrived" {
+  set_time_limit(120s)
+  tab = open_walker()
+  if each(false, true) {
+    tab.click("Go to checkpoint 3, where a foot woke")
+    tab.click("Wake a foot")
+    arrive(tab)
+  }
+
+  tab.click("Go to checkpoint 4, where a second foot woke")
+  tab.press("right")
+  expect highlighted(tab) == ["Wake a neck"]
 }
