@@ -269,3 +269,38 @@ test "the keys move the choice at once after going by the trail, even if the log
   tab.press("right")
   expect highlighted(tab) == ["Wake a neck"]
 }
+
+test "no moving key moves a marked choice for a second after arriving, and then each one does" {
+  set_time_limit(5m)
+  (mark, card, next) = each(
+    ("Your choice", "Wake a second foot", "Wake a neck"),
+    ("Last time", "Wake a neck", "Wake a second arm"),
+  )
+  tab = open_walker()
+  if mark == "Your choice" {
+    tab.click("Go to checkpoint 3, where a foot woke")
+    tab.click("Wake a foot")
+  } else {
+    tab.click("Go to checkpoint 4, where a second foot woke")
+    tab.click("Wake an arm")
+  }
+
+  arrive(tab)
+  expect marks(tab) == [mark, card]
+  for _ in 0..5 {
+    for key in ["right", "d", "left", "a"] {
+      tab.press(key)
+      expect highlighted(tab) == [card]
+    }
+
+    wait(200ms)
+  }
+
+  for (forth, back) in [("right", "left"), ("d", "a")] {
+    wait(250ms)
+    tab.press(forth)
+    expect highlighted(tab) == [next]
+    tab.press(back)
+    expect highlighted(tab) == [card]
+  }
+}
