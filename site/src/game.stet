@@ -18,6 +18,13 @@ pub var knocks = Knocks()
 // Play waits while this is true.
 pub var is_shelf_open = false
 
+// Whether the log crossed to this checkpoint, and wasn't put here by the trail or a save.
+var came_on_foot = false
+
+// The gauge teaches a player to let go and press again, so a press may come just after the log has
+// arrived.
+pub live expects_stray_keys = @came_on_foot and controls.expects_stray_taps
+
 // The place that the picture is centered on, measured from the start of this stretch.
 pub var camera = Vector(look_ahead, 0.0)
 
@@ -62,6 +69,7 @@ fn follow_log() {
   for knock in @knocks.listen(@pose, @ground) { sound.knock(knock) }
   if not @play.arrive() { return }
 
+  @came_on_foot = true
   save()
   controls.retire_paddles()
   if @journey.phase() == :ended { sound.chime(@journey.body().size()) }
@@ -113,6 +121,7 @@ fn go_on_with(next: Journey) {
 fn place_log(along: Journey) {
   @play = Play(along)
   @knocks = Knocks()
+  @came_on_foot = false
 }
 
 fn save() {

@@ -51,6 +51,9 @@ view Card(part: Part, was_chosen: Bool, is_remembered: Bool) {
 
 // The two keys that move the log also move along the cards.
 pub fn move(way: list_keys.Move) {
+  has_mark = (game.journey.choice_at(game.journey.at) else game.journey.last_time()) is not none
+  if has_mark and game.expects_stray_keys { return }
+
   parts = game.journey.body().choices()
   current = parts.find_where(part => game.eyed == part)
   next = list_keys.item_after(way, current, parts.size, :wrap, _ => true) else return
