@@ -1,4 +1,5 @@
 // Driftwood Learns to Walk. This file lays out the page and hears the keyboard.
+import page
 import widgets/dialog
 import widgets/tooltips
 import ./controls
@@ -25,11 +26,18 @@ claim never uses Speaker.play except [sound.strike]
 
 view Page() {
   <main
+    id="page"
     class="light hour-{game.journey.at}"
     class.dusk={game.journey.phase() == :ended}
     tabindex="-1"
     on.pointerdown={sound.unlock()}
-    on.pointerup={sound.unlock()}
+    on.pointerup={
+      sound.unlock()
+      take_focus()
+    }
+    // This comes after a tap has moved the focus, or a button has opened its dialog. A key's click
+    // has no count.
+    on.click={if event.click_count > 0 { take_focus() }}
     on.keydown={press(event)}
     on.keyup={controls.release(event.code)}
   >
@@ -52,6 +60,17 @@ view Page() {
   </main>
 }
 
+// A pressed button gets the focus, and with it Enter, and so does one whose dialog has closed. While
+// a choice is open, only the keyboard may leave it there.
+action take_focus() {
+  restart if running
+
+  await until game.journey.phase() == :choosing
+    and not (game.is_shelf_open or toolbar.ask_to_start_over.running)
+  await next_draw()
+  if not page.exists(".offer:focus") { Window.focus("page") }
+}
+
 fn press(event: KeyEvent) {
   sound.unlock()
   push = controls.push_for(event.code)
@@ -62,7 +81,7 @@ fn press(event: KeyEvent) {
   if event.repeat { return }
   toolbar.press(event)
 
-  // A click on the scenery takes the focus from the cards, but Enter should still wake the part.
+  // A click takes the focus from the cards, but Enter should still wake the part.
   if event.key == "Enter" and event.target_is_self and game.eyed is some(part) { game.wake(part) }
 
   if not is_move { return }

@@ -62,7 +62,7 @@ fn touch(tab: BrowserTab, box: BoundingBox, gesture: Gesture) {
 
 fn choose_again(tab: BrowserTab) {
   wait(600ms)  // Any sooner, and it could be taken for the second half of a double click.
-  tab.click("Go to checkpoint 2, where an arm woke")
+  tab.click(role(:button, "Go to checkpoint 2, where an arm woke"))
 }
 
 test "whatever a mouse or a finger last pressed, Enter wakes the part, even after a Tab" {
@@ -128,11 +128,13 @@ test "Enter wakes the part after the log has coasted in behind the Start over qu
   set_time_limit(120s)
   tab = resume([:leg])
   end = place_of(tab, selector: ".shaft:nth-of-type(2)").x
+  tab.click("Shelf of bodies")
+  tab.click("Close")
   tab.key_down("right")
   expect becomes_true(40s, () => place_of(tab).x > end - 40.0)
   tab.key_up("right")
   expect offers(tab) == []
-  tab.click("Start over")
+  if each(true, false) { tab.click("Start over") } else { tab.press("n") }
   wait(2s)
   tab.press("escape")
   expect_enter_just_to_wake_the_arm(tab)
