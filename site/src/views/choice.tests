@@ -1,4 +1,4 @@
-import test_tabs { BrowserTab, becomes_true, css, role, wait }
+import test_tabs { BoundingBox, BrowserTab, becomes_true, css, role, wait }
 import ../finds { open_walker, shelf_in, walker }
 import ../journey { changed, finished }
 import ../player {
@@ -302,5 +302,44 @@ test "no moving key moves a marked choice for a second after arriving, and then 
     expect highlighted(tab) == [next]
     tab.press(back)
     expect highlighted(tab) == [card]
+  }
+}
+
+// Moves the mouse to a place in the window, whatever is there.
+fn point(tab: BrowserTab, x: F64, y: F64) { tab.point_at(css("main"), x, y) }
+
+// Moves it a few pixels at a time, as a hand would.
+fn glide(tab: BrowserTab, x: F64, from: F64, to: F64) {
+  for n in 1..=25 { point(tab, x, from + (to - from) * F64(n) / 25.0) }
+}
+
+fn has(box: BoundingBox, x: F64, y: F64) -> Bool {
+  box.overlaps(BoundingBox { x, y, width: 1.0, height: 1.0 })
+}
+
+test "a nudge of the mouse that the cards opened under doesn't change the choice" {
+  set_time_limit(5m)
+  tab = open_walker()
+  tab.resize(1280, 720)
+  tab.click("Go to checkpoint 4, where a second foot woke")
+  wait(1s)
+  arm = tab.bounding_box("Wake an arm")
+  (x, y) = (arm.x + arm.width - 20.0, arm.y + arm.height / 2.0)
+  point(tab, x, y)
+  tab.pointer_down()
+  tab.pointer_up()
+  cross(tab)
+  expect has(tab.bounding_box("Wake a hand"), x, y)
+
+  point(tab, x + 1.0, y)
+  expect highlighted(tab) == ["Wake a neck"]
+  glide(tab, x, y, 200.0)
+  expect highlighted(tab) == ["Wake a neck"]
+  if each(true, false) {
+    tab.press("enter")
+    expect offers(tab) == [] and parts_drawn(tab) == [1, 0, 2, 1, 1, 0]
+  } else {
+    glide(tab, x, 200.0, y)
+    expect highlighted(tab) == ["Wake a hand"] and parts_drawn(tab) == [1, 1, 2, 1, 0, 0]
   }
 }
