@@ -343,3 +343,71 @@ test "a nudge of the mouse that the cards opened under doesn't change the choice
     expect highlighted(tab) == ["Wake a hand"] and parts_drawn(tab) == [1, 1, 2, 1, 0, 0]
   }
 }
+
+test "wherever the mouse rests as the cards open, it only tries on a card that it comes onto" {
+  set_time_limit(5m)
+  tab = resume([:arm, :leg, :neck])
+  stop = role(:button, "Go to checkpoint 3, where a neck woke")
+  tab.click(stop)
+  wait(1s)
+  (titles, cards) = (offers(tab), tab.bounding_boxes(css(".offer")))
+  mark = tab.bounding_box(css("mark"))
+  for n, card in cards {
+    var rests: List<(F64, F64)> = [
+      (card.x + 15.0, card.y + 15.0),
+      (card.x + card.width - 2.0, card.y + 90.0),
+    ]
+    if titles[n] == "Wake a neck" { rests.push((mark.x + 30.0, mark.y + 2.0)) }
+    for (x, y) in rests {
+      // The keys open the cards again, and then look at one that the mouse isn't on.
+      tab.press_in(role(:button, "Go to checkpoint 1, where an arm woke"), "enter")
+      point(tab, x, y)
+      tab.press_in(stop, "enter")
+      wait(1s)
+      if titles[n] == "Wake a neck" { tab.press("left") }
+      before = highlighted(tab)
+      expect before != [titles[n]]
+
+      for (across, down) in [(1.0, 0.0), (0.0, 1.0), (-1.0, 30.0), (0.0, 0.0)] {
+        point(tab, x + across, y + down)
+        expect (n, highlighted(tab)) == (n, before)
+      }
+
+      for other in [(n + 1) % cards.size, n] {
+        point(tab, cards[other].x + 90.0, cards[other].y + 90.0)
+        expect highlighted(tab) == [titles[other]]
+      }
+    }
+  }
+}
+
+type Habit = nudges_and_clicks | was_never_seen | leaves_early | comes_from_the_sky
+
+test "after arriving, a mouse tries on the card that it comes onto, and a click wakes any" {
+  set_time_limit(5m)
+  tab = resume([], has_arrived: true)
+  neck = tab.bounding_box("Wake a neck")
+  (x, y) = (neck.x + 90.0, neck.y + 90.0)
+  habit = each(Habit.all)
+  point(tab, x, if habit == :comes_from_the_sky { 200.0 } else { y })
+  tab.press("n")
+  tab.press_in("Wash ashore again", "enter")
+  if habit == :was_never_seen {
+    tab.reload()
+    tab.set_frame_rate(10)
+  }
+
+  arrive(tab)
+  if habit == :leaves_early {
+    point(tab, x, 200.0)
+    point(tab, x, y)
+  }
+
+  wait(1s)
+  point(tab, x + 1.0, y)
+  has_come_onto_it = habit is :leaves_early | :comes_from_the_sky
+  expect highlighted(tab) == [if has_come_onto_it { "Wake a neck" } else { "Wake an arm" }]
+  tab.pointer_down()
+  tab.pointer_up()
+  expect offers(tab) == [] and parts_drawn(tab) == [0, 0, 0, 0, 1, 0]
+}
