@@ -17,6 +17,7 @@ It's a web page of HTML and SVG, written in Stet. Stet's pages are experimental,
 - Hold **←** or **→**, **A** or **D**, or a button in a bottom corner. If you're stuck, back up and take a run. Letting go for a moment steadies a body that's about to fall. While a gauge shows, the "Stuck?" hint adds that holding on through a tumble can get the log up.
 - In the sunlight, click a card, or use the same two keys and **Enter**. An arm or a hand leads on to rocks, a leg or a foot to dunes, and the neck or the head to tide pools.
 - The cards ignore clicks and taps for a second after you arrive, since those may be meant for the buttons that were there. Where a card is marked "Your choice" or "Last time", the moving keys don't move the choice in that second either, unless you've gone there by the trail. Enter works at once.
+- Pointing at a card tries its part on. But a mouse that's already on a card when the log arrives, on foot or by the trail, tries nothing on until it has left that card. A click there still wakes that card's part.
 - Enter wakes the highlighted part whatever was last clicked or tapped, once no dialog is open. A button that you reach by Tab is still pressed with Enter.
 - The trail along the top goes to any checkpoint that you've reached. Later ones are kept until you choose differently, and then their choices stay as reminders.
 - **R** retries a stretch, **N** starts over, **B** opens the shelf, and **M** mutes the sound.

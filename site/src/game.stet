@@ -19,7 +19,7 @@ pub var knocks = Knocks()
 pub var is_shelf_open = false
 
 // Whether the log crossed to this checkpoint, and wasn't put here by the trail or a save.
-var came_on_foot = false
+pub var came_on_foot = false
 
 // The gauge teaches a player to let go and press again, so a press may come just after the log has
 // arrived.

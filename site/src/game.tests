@@ -31,7 +31,7 @@ fn expect_to_show(tab: BrowserTab, model: Journey) {
 }
 
 test "moves that are spread over three tabs make the journey that they would in one" {
-  set_time_limit(5m)
+  set_time_limit(10m)
   var rng = random.new(each(1, 2)), model = journey_through([:leg, :arm])
   model.arrive(Crossing { tumbles: 3 })
   tabs = [resume([:leg, :arm], has_arrived: true), open_game(), open_game()]

@@ -6,9 +6,12 @@ import ../game
 import ../routes { way_for }
 import ../words
 import ./figure { Portrait }
+import ./mouse
 
 pub view Choice() {
   live earlier = game.journey.choice_at(game.journey.at)
+
+  task open { mouse.note_cards_opening() }
 
   <section class="choice" aria-label="Parts that can wake">
     <div class="cards" class.untouchable={controls.expects_stray_taps}>
@@ -28,13 +31,14 @@ view Card(part: Part, was_chosen: Bool, is_remembered: Bool) {
   live title = "Wake {words.part_name(@body, part)}"
 
   <button
+    id="offer-{part.name}"
     class="plain offer"
     class.eyed={game.eyed == part}
     aria-label={@title}
     aria-describedby="about-{part.name}"
     autofocus={game.eyed == part}
     on.focus={game.eye(part)}
-    on.pointermove={game.eye(part)}
+    on.pointermove={if event.touch or not mouse.is_resting { game.eye(part) }}
     on.click={game.wake(part)}
   >
     if was_chosen { <mark>"Your choice"</mark> }

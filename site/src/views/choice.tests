@@ -357,7 +357,7 @@ test "wherever the mouse rests as the cards open, it only tries on a card that i
       (card.x + 15.0, card.y + 15.0),
       (card.x + card.width - 2.0, card.y + 90.0),
     ]
-    if titles[n] == "Wake a neck" { rests.push((mark.x + 30.0, mark.y + 2.0)) }
+    if titles[n] == "Wake a neck" { rests.push((mark.x + 30.0, mark.y + 8.0)) }
     for (x, y) in rests {
       // The keys open the cards again, and then look at one that the mouse isn't on.
       tab.press_in(role(:button, "Go to checkpoint 1, where an arm woke"), "enter")

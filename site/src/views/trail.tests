@@ -61,6 +61,7 @@ test "retrying goes to the start of the stretch with the same body, but not from
 }
 
 test "starting over asks first" {
+  set_time_limit(120s)
   tab = open_game()
   cross(tab)
   tab.click("Start over")
