@@ -1,5 +1,4 @@
 // Driftwood Learns to Walk. This file lays out the page and hears the keyboard.
-import page
 import widgets/dialog
 import widgets/tooltips
 import ./controls
@@ -9,6 +8,7 @@ import ./speaker { Speaker, WebAudio }
 import ./views/caption { Caption }
 import ./views/choice { Choice }
 import ./views/ending { Ending }
+import ./views/focus { FocusKeeper }
 import ./views/paddles { Paddle }
 import ./views/scene { Scene }
 import ./views/sea_glass { Tally }
@@ -31,13 +31,7 @@ view Page() {
     class.dusk={game.journey.phase() == :ended}
     tabindex="-1"
     on.pointerdown={sound.unlock()}
-    on.pointerup={
-      sound.unlock()
-      take_focus()
-    }
-    // This comes after a tap has moved the focus, or a button has opened its dialog. A key's click
-    // has no count.
-    on.click={if event.click_count > 0 { take_focus() }}
+    on.pointerup={sound.unlock()}
     on.keydown={press(event)}
     on.keyup={controls.release(event.code)}
   >
@@ -57,18 +51,8 @@ view Page() {
     if game.is_shelf_open { <ShelfDialog/> }
     <dialog.ConfirmDialog/>
     <tooltips.Tooltips/>
+    <FocusKeeper id="page"/>
   </main>
-}
-
-// A pressed button gets the focus, and with it Enter, and so does one whose dialog has closed. While
-// a choice is open, only the keyboard may leave it there.
-action take_focus() {
-  restart if running
-
-  await until game.journey.phase() == :choosing
-    and not (game.is_shelf_open or toolbar.ask_to_start_over.running)
-  await next_draw()
-  if not page.exists(".offer:focus") { Window.focus("page") }
 }
 
 fn press(event: KeyEvent) {
