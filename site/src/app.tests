@@ -1,4 +1,4 @@
-import test_tabs { becomes_true, css, open_tab, wait }
+import test_tabs { BrowserTab, becomes_true, css, open_tab, wait }
 import ./player { cross, numbers_in, open_game, parts_drawn, place_of, resume }
 
 with test_tabs
@@ -210,4 +210,32 @@ test "no key does anything more when it repeats, even once the log has moved on"
     tab.key_up(key)
     tab.key_up("right")
   }
+}
+
+fn expect_a_notice_that_covers_no_button(tab: BrowserTab, width: Int, height: Int) {
+  tab.resize(width, height)
+  wait(1300ms)  // The cards and the ending slide into place.
+  notice = css("#notices")
+  expect tab.has_text(notice, "Your changes couldn't be saved on this device.")
+  box = tab.bounding_box(notice)
+  expect box.x >= 0.0 and box.x + box.width <= F64(width) and not tab.overflows_horizontally(notice)
+  expect box.y >= 0.0 and box.y + box.height <= F64(height)
+
+  buttons = tab.bounding_boxes(css("button, mark")).filter(it => it != tab.bounding_box("Dismiss"))
+  expect (width, height, buttons.filter(it => it.overlaps(box))) == (width, height, [])
+}
+
+test "the notice of a failed save covers neither the cards nor the paddles, and can be dismissed" {
+  set_time_limit(5m)
+  (width, height) = each((320, 568), (390, 800), (568, 320))
+  tab = open_game()
+  tab.resize(width, height)
+  tab.set_storage_full(true)
+  cross(tab)
+  expect_a_notice_that_covers_no_button(tab, width, height)
+  tab.tap("Wake an arm")
+  expect tab.count(css(".paddle")) == 2
+  expect_a_notice_that_covers_no_button(tab, width, height)
+  tab.tap("Dismiss")
+  expect not tab.has_text(css("body"), "couldn't be saved")
 }
