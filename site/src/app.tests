@@ -1,4 +1,4 @@
-import test_tabs { BrowserTab, becomes_true, css, open_tab, wait }
+import test_tabs { BrowserTab, becomes_true, css, open_tab, role, wait }
 import ./player { cross, numbers_in, open_game, parts_drawn, place_of, resume }
 
 with test_tabs
@@ -238,4 +238,49 @@ test "the notice of a failed save covers neither the cards nor the paddles, and 
   expect_a_notice_that_covers_no_button(tab, width, height)
   tab.tap("Dismiss")
   expect not tab.has_text(css("body"), "couldn't be saved")
+}
+
+test "on any screen, that notice covers no button on the way, at five cards or at the ending" {
+  set_time_limit(5m)
+  tab = resume([:leg, :arm, :neck, :hand, :foot, :head], has_arrived: true)
+  tab.set_storage_full(true)
+  tab.click("Go to checkpoint 4, where a hand woke")
+  expect tab.count(css(".offer")) == 5
+  next = each("Go to checkpoint 4, where a hand woke", "Wake a hand", "Go to the other log")
+  tab.press_in(role(:button, next), "enter")
+
+  screens = [
+    (320, 568), (375, 553), (390, 800), (480, 320), (568, 320), (800, 390), (820, 1100),
+    (1024, 768), (1280, 720),
+  ]
+
+  for (width, height) in screens { expect_a_notice_that_covers_no_button(tab, width, height) }
+}
+
+test "that notice covers no button of a dialog, and Enter wakes a part once it's dismissed" {
+  set_time_limit(5m)
+  (width, height) = each((320, 568), (568, 320))
+  tab = resume([:leg], has_arrived: true)
+  tab.resize(width, height)
+  tab.set_storage_full(true)
+  tab.tap("Go to checkpoint 1, where a leg woke")
+  for key in ["b", "n"] {
+    tab.press(key)
+    wait(500ms)
+
+    // Pointing fails where something lies on top.
+    for button in tab.texts(css("dialog :is(header, .confirm-buttons) button")) {
+      box = tab.bounding_box(role(:button, button))
+      for (x, y) in [(0.1, 0.1), (0.9, 0.1), (0.5, 0.5), (0.1, 0.9), (0.9, 0.9)] {
+        tab.point_at(role(:button, button), x * box.width, y * box.height)
+      }
+    }
+
+    tab.press("escape")
+  }
+
+  if each(true, false) { tab.tap("Dismiss") } else { tab.press_in("Dismiss", "enter") }
+  expect not tab.has_text(css("body"), "couldn't be saved") and tab.count(css(".offer")) == 3
+  tab.press("enter")
+  expect tab.count(css(".offer")) == 0 and parts_drawn(tab) == [0, 0, 1, 0, 0, 0]
 }
