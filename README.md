@@ -24,7 +24,7 @@ It's a web page of HTML and SVG, written in Stet. Stet's pages are experimental,
 
 One rule must always hold. Enter at an open choice wakes the highlighted part, unless a dialog is open or you've moved to another button by the keyboard.
 
-The browser saves the journey at each checkpoint. All its tabs play that one journey, so each goes to wherever another has saved.
+The browser saves the journey at each checkpoint. All its tabs play that one journey, so each goes to wherever another has saved. If a save fails, a notice says so until it's dismissed, and covers no card or button.
 
 ## Reminders
 

@@ -40,6 +40,39 @@ main {
 .hour-6 { --sky: #bd9fca; --haze: #ffbd87; --sea: #667fa8; --sand: #eebf96; --sun-height: -26px }
 .dusk { --sky: #22245a; --haze: #b56a8c; --sea: #3a4380; --sand: #c79d94; --sun-height: 14px; --starlight: .9; --sky-text: var(--paper) }
 
+/* The cards or the ending stand at the foot of the window, and a notice stands on top of them. */
+main { display: flex; flex-direction: column; justify-content: flex-end }
+
+.notice {
+  position: relative;
+  align-self: center;
+  max-width: calc(100% - 1rem);
+  margin: 0 .5rem .4rem;
+  padding: .3rem .7rem;
+  border-radius: .8rem;
+  background: var(--ink);
+  color: var(--paper);
+  font-size: .8rem;
+  line-height: 1.25;
+}
+
+.notice > * { display: flex; align-items: center; gap: .7rem; margin: 0 }
+
+/* A card's mark sticks out above it. */
+.notice:has(~ .choice) { margin-bottom: 1.25rem }
+
+/* Where it doesn't fit between the paddles, it goes above them. */
+.notice:has(~ .paddle) { max-width: calc(100% - 13rem) }
+
+@media (width < 460px) {
+  .notice:has(~ .paddle) { max-width: calc(100% - 1rem); margin-bottom: 6.5rem }
+}
+
+/* In a short window, the log is just above the cards. */
+@media (height < 480px) {
+  .notice:not(:has(~ .paddle)) { align-self: start; max-width: 42% }
+}
+
 .untouchable { opacity: .6; pointer-events: none }
 
 @keyframes appear { from { opacity: 0; translate: 0 .6rem } }

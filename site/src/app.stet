@@ -1,4 +1,5 @@
 // Driftwood Learns to Walk. This file lays out the page and hears the keyboard.
+import notices { Notices }
 import widgets/dialog
 import widgets/tooltips
 import ./controls
@@ -40,6 +41,7 @@ view Page() {
     <Tally/>
     <Toolbar/>
     <Caption/>
+    <Notices status class="notice"/>
     match game.journey.phase() {
       :traveling => {
         <Paddle push={:left}/>

@@ -215,7 +215,7 @@ test "no key does anything more when it repeats, even once the log has moved on"
 fn expect_a_notice_that_covers_no_button(tab: BrowserTab, width: Int, height: Int) {
   tab.resize(width, height)
   wait(1300ms)  // The cards and the ending slide into place.
-  notice = css("#notices")
+  notice = css(".notice")
   expect tab.has_text(notice, "Your changes couldn't be saved on this device.")
   box = tab.bounding_box(notice)
   expect box.x >= 0.0 and box.x + box.width <= F64(width) and not tab.overflows_horizontally(notice)

@@ -1,4 +1,4 @@
-.choice { position: absolute; inset: auto 0 0; padding: 0 .75rem 1.25rem; animation: appear .6s both }
+.choice { position: relative; padding: 0 .75rem 1.25rem; animation: appear .6s both }
 .cards { display: flex; justify-content: center; gap: .75rem; transition: opacity .2s }
 
 .offer {

@@ -4,10 +4,9 @@
 
 /* It has to fit below the sand, which leaves it about a quarter of the window. */
 .ending {
-  position: absolute;
-  inset: auto 0 .75rem;
+  position: relative;
   width: min(58rem, 100% - 1rem);
-  margin: 0 auto;
+  margin: 0 auto .75rem;
   padding: .6rem .75rem;
   border-radius: 1.2rem;
   background: color-mix(in srgb, var(--paper) 90%, transparent);
@@ -31,7 +30,7 @@ p { margin-top: .4rem; font-size: .85rem }
 }
 
 @media (width < 700px) or (height < 660px) {
-  .ending { bottom: .3rem; padding: .25rem .3rem; border-radius: .9rem; font-size: .7rem; line-height: 1.2 }
+  .ending { margin-bottom: .3rem; padding: .25rem .3rem; border-radius: .9rem; font-size: .7rem; line-height: 1.2 }
   li { flex: auto; width: auto }
   .picture { height: 2.4rem }
   .place { display: none }
