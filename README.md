@@ -8,10 +8,6 @@ It's a web page of HTML and SVG, written in Stet. Stet's pages are experimental,
     stet test
     stet prove
 
-## Questions for the owner
-
-- **What should a reminder do when its part can't wake?** Trade the first leg for an arm, and the second foot has no leg to grow from. The ticket doesn't say, and a foot never wakes before its limb. So that reminder is kept but not shown: its checkpoint has a sun, no card is marked, and the faint bodies after it are drawn without that part. It shows again as soon as another choice makes room for it. The alternative is to show only suns from there on.
-
 ## Playing
 
 - Hold **←** or **→**, **A** or **D**, or a button in a bottom corner. If you're stuck, back up and take a run. Letting go for a moment steadies a body that's about to fall. While a gauge shows, the "Stuck?" hint adds that holding on through a tumble can get the log up.
@@ -26,11 +22,18 @@ One rule must always hold. Enter at an open choice wakes the highlighted part, u
 
 The browser saves the journey at each checkpoint. All its tabs play that one journey, so each goes to wherever another has saved. If a save fails, a notice says so until it's dismissed, and covers no card or button.
 
+It has three known limits:
+
+- A browser that's killed can undo its last minute of saves.
+- The letter keys suit a QWERTY keyboard. The arrows and the buttons work with any.
+- A dark high-contrast theme hides the cards' marks and the shelf's silhouettes.
+
 ## Reminders
 
 - When a different part wakes at a checkpoint, the later ones become unreached and their bests are forgotten, but each remembers the part that last woke there. One where nothing has woken has no reminder.
 - On arriving at one, that part's card is marked "Last time" and the log is trying it on, so Enter alone wakes it. The sky names the part as its card does, so what was a second arm may now be "an arm". Whichever part wakes becomes that checkpoint's choice, and the later reminders stay.
 - On the trail, a checkpoint with a reminder faintly shows the body that following the reminders that far would give, and its label names the part. It can be clicked once it's reached, and stays faint until a part wakes there.
+- A reminder whose part can't wake, because its limb is missing or it's already awake, is kept but not shown, as the owner decided. Its checkpoint has a sun, no card is marked, and the faint bodies after it go without that part. It shows again as soon as another choice makes room for it.
 - Reminders are saved with the journey, and all tabs share them. Start over clears them, and an older save has none.
 
 Two rules must always hold. A reminder never wakes a part, reaches a checkpoint or earns glass by itself. A journey comes back just as it was saved, reminders included.
@@ -84,6 +87,8 @@ These are only tested too:
 - Each part does something itself. Every body that has just woken one is dropped on sand and into water beside a twin, which has the same stance and balance but not the part, and they tumble differently in at least one fall. On the smallest body that can have it, each kind of part swims farther, a hand or a foot climbs farther, a neck vaults, and a head breaks a fall.
 - Resting partway along a stretch, or pressing keys at random, doesn't strand the log. Each test run tries some 7,000 runs of keys, from all along every stretch. That's still a sample, so after changing the physics or the routes, also run `stet test site/src/stretch.tests --for 90s`.
 - The page waits for Enter or a click before it wakes a part. It draws the poses, the terrain, the cards and the reminders that the rules give it, names each place on the shelf, and puts the ghosts where they can be seen.
+- Enter wakes the highlighted part after a click, a tap or a dialog, and stays with a button that the keyboard went to. A marked choice isn't moved by a key just after arriving, nor any choice by a resting mouse.
+- The notice of a failed save covers no card or button, on nine screens from 320 by 568 and 480 by 320 up to 1280 by 720.
 - Tabs share one journey and one shelf, even a tab that slept through a save. If two save within a few milliseconds, the later wins.
 
 Muting and the chime's notes are tested with a fake speaker, and the real one only for errors. Nobody has listened to it. On a touch screen the first hold is silent, since a browser allows no sound until a finger has lifted.
@@ -98,6 +103,6 @@ Muting and the chime's notes are tested with a fake speaker, and the real one on
 
 ## The code
 
-In site/src, game.stet, finds.stet, controls.stet and sound.stet hold the page's state, app.stet and views/ draw it, and speaker.stet plays its notes. The other files are plain functions. Start at journey.stet and play.stet for the rules, at glass.stet and shelf.stet for the gift, or at gait.stet and creature.stet for the movement.
+In site/src, game.stet, finds.stet, controls.stet and sound.stet hold the page's state, app.stet and views/ draw it, and speaker.stet plays its notes. views/focus.stet keeps Enter with the choice, and views/mouse.stet knows a resting mouse. That reads where the mouse is, so a test that clicks at a fresh choice runs in Chromium. The other files are plain functions. Start at journey.stet and play.stet for the rules, at glass.stet and shelf.stet for the gift, or at gait.stet and creature.stet for the movement.
 
-It uses Stet's look, icons, dialog, tooltips, floating panel, shortcuts and list keys. The two moving keys don't go through widgets/shortcuts, which hears presses but not holds. The shelf is a list of pictures with nothing to sort, so it isn't a table. Its names are in a floating panel, since a tap shows neither a tooltip nor a hover card. Hints are written in the sky and not as toasts, since each should last just as long as its cause.
+It uses Stet's look, icons, dialog, tooltips, floating panel, notices, shortcuts and list keys. The two moving keys don't go through widgets/shortcuts, which hears presses but not holds. The shelf is a list of pictures with nothing to sort, so it isn't a table. Its names are in a floating panel, since a tap shows neither a tooltip nor a hover card. Hints are written in the sky and not as toasts, since each should last just as long as its cause.
