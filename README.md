@@ -68,7 +68,7 @@ These are proved, except where a line says otherwise. The proofs don't rule out 
 - **No piece of glass is made, lost or counted twice on a stretch.** The last four stretches always have three pieces, each lying, falling or carried, and the others have none. Every new attempt has them lying in their first places (glass.stet, play.stet). That a spilled piece lands where the log can get it back is only tested.
 - **Only a tumble spills glass,** and each hand keeps one piece. A falling piece isn't picked up before it has landed (attempt.stet, glass.stet). What counts as a tumble, and when a piece is picked up, are only tested.
 - **A crossing earns what the log carries, and each stretch keeps its best.** Crossing again never lowers the total, which is never over 12 (journey.stet, play.stet). That the total is the sum of those bests, each counted once, is only tested.
-- **No change to the shelf takes a body off it or lowers its best.** Recording a total keeps the higher one, and touches no other body. What's given to record is the finished body and the journey's whole total, wherever the log is, and nothing unless the other log is reached (shelf.stet). Recording at the right times, and saving the shelf, are only tested: after every event in the page's tests, the shelf has to have at least that total (game.stet). If the saved shelf is damaged, it opens empty.
+- **No change to the shelf takes a body off it or lowers its best.** Recording a total keeps the higher one, and touches no other body. A journey counts for its finished body with its whole total, wherever the log is, and for nothing unless the other log is reached (shelf.stet). Recording that at the right times, and saving the shelf, are only tested: after every event in the page's tests, the shelf has to have at least that total (game.stet). If the saved shelf is damaged, it opens empty.
 - **A journey comes back just as it was saved,** reminders included, though a stretch that was under way starts again (saved.stet). Saving at the right times, keeping the save in the browser, and opening one from an older version are only tested.
 - **Start over only runs after the player has said yes** to a question (app.stet). That nothing else throws a journey away is only tested.
 - **A note is only played once the speaker has said that it's running,** so that notes don't pile up while the browser holds the sound back (sound.stet).

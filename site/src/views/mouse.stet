@@ -13,7 +13,9 @@ pub var is_resting = false
 pub fn note_cards_opening() { @is_resting = game.came_on_foot or @last_move is not none }
 
 // This hears each move before a card does, and also while the cards are untouchable.
-task listen { document.on_pointermove(event => follow(event), capture: true) }
+task listen {
+  document.on_pointermove(event => follow(event), capture: true)
+}
 
 fn follow(move: browser.PointerEvent) {
   if move.pointer_type == "touch" { return }
