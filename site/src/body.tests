@@ -1,3 +1,6 @@
+// The grown body that most tests use, in the order that its parts wake.
+pub const walker = [Part.leg, :leg, :foot, :foot, :neck, :head]
+
 pub fn body_of(parts: [Part]) -> Body {
   var body = Body.bare()
   for part in parts { body = body.waking(part) }

@@ -1,27 +1,16 @@
 import json
 import test_tabs { BrowserTab, css, role, wait }
-import ./body { Part, body_of }
-import ./journey { Crossing, finished }
-import ./player { go_carefully, open_game, open_saved, parts_drawn, place_of, resume }
+import ./body { Part, body_of, walker }
+import ./journey { Crossing, finished_walker }
+import ./player {
+  go_carefully, old_save, open_game, open_saved, open_walker, parts_drawn, place_of, resume,
+  shelf_in, start_over,
+}
 import ./saved { Saved }
 
 with test_tabs
 
-pub const walker = [Part.leg, :leg, :foot, :foot, :neck, :head]
 const climber = [Part.arm, :arm, :hand, :hand, :leg, :leg]
-
-// Opens the shelf, and reads how many are found and then each one's best.
-pub fn shelf_in(tab: BrowserTab) -> List<Text> {
-  tab.click("Shelf of bodies")
-  lines = tab.texts(css(".shelf hgroup p")) + tab.texts(css(".shelf .best"))
-  tab.click("Close")
-  lines
-}
-
-pub fn start_over(tab: BrowserTab) {
-  tab.click("Start over")
-  tab.click("Wash ashore again")
-}
 
 test "the shelf begins as 19 silhouettes, and play waits while it's open" {
   tab = resume([:leg, :leg, :foot])
@@ -43,7 +32,7 @@ test "the shelf begins as 19 silhouettes, and play waits while it's open" {
 test "a finished body is on every tab's shelf, and stays after another choice or Start over" {
   set_time_limit(120s)
   other = open_game()
-  tab = open_saved(Saved.of(finished(walker, [3, 1, 2, 3])))
+  tab = open_walker()
   tab.click("Go to checkpoint 5, where a neck woke")
   tab.click("Wake an arm")
   expect shelf_in(tab) == ["1 of 19 found", "9 of 12"]
@@ -61,7 +50,7 @@ test "a finished body is on every tab's shelf, and stays after another choice or
 }
 
 test "a tab that slept through another's finds doesn't undo them, and a 12 is marked" {
-  tab = open_saved(Saved.of(finished(walker, [3, 1, 2, 3])))
+  tab = open_walker()
   var newer = Shelf()
   _ = (newer.record(body_of(climber), 4), newer.record(body_of(walker), 12))
   tab.store(:local, "shelf", json.encode(newer), is_heard: false)
@@ -72,8 +61,6 @@ test "a tab that slept through another's finds doesn't undo them, and a 12 is ma
 
   expect shelf_in(tab) == ["2 of 19 found", "4 of 12", "Perfect: 12 of 12"]
 }
-
-pub fn open_walker() -> BrowserTab { open_saved(Saved.of(finished(walker, [3, 1, 2, 3]))) }
 
 // Wakes the part that's offered by this card, and brings three pieces to the next checkpoint.
 fn cross_carefully(tab: BrowserTab, card: Str) {
@@ -127,7 +114,7 @@ test "a best that was told at a checkpoint isn't news at the ending, and stays o
 
 test "a better total that was saved without being shelved counts as soon as it's opened" {
   set_time_limit(120s)
-  var journey = finished(walker, [3, 1, 2, 3])
+  var journey = finished_walker()
   tab = open_saved(Saved.of(journey))
   expect journey.return_to(3) and journey.wake(:foot)
   journey.arrive(Crossing { glass: 3, tumbles: 0 })
@@ -135,14 +122,6 @@ test "a better total that was saved without being shelved counts as soon as it's
   tab.store(:local, "journey", json.encode(Saved.of(journey)), is_heard: is_heard)
   if not is_heard { tab.reload() }
   expect tab.is_visible("Total 11 of 12") and shelf_in(tab) == ["1 of 19 found", "11 of 12"]
-}
-
-// A journey that was finished before there was glass, and is now at this checkpoint.
-pub fn old_save(at: Int) -> Text {
-  `{"parts":["leg","leg","foot","foot","neck","head"],"tumbles":[3,3,3,3,3,3,3],`
-    + `"has_arrived":true,"at":`
-    + "{at}"
-    + `}`
 }
 
 test "a journey that was finished before there was a shelf is on it with 0, wherever it is now" {

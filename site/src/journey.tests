@@ -1,4 +1,4 @@
-import ./body { body_of }
+import ./body { body_of, walker }
 
 // A journey that has just woken the last of these parts.
 pub fn journey_through(parts: [Part]) -> Journey {
@@ -49,7 +49,7 @@ test "choosing differently forgets the later checkpoints, and choosing the same 
 }
 
 test "the seventh stretch ends the journey" {
-  var journey = journey_through([:leg, :leg, :foot, :foot, :neck, :head])
+  var journey = journey_through(walker)
   expect journey.phase() == :traveling
   journey.arrive(Crossing { tumbles: 0 })
   expect journey.phase() == :ended and not journey.wake(:arm)
@@ -87,17 +87,20 @@ pub fn finished(parts: [Part], earned: [Size]) -> Journey {
   journey
 }
 
+// Its total is 9.
+pub fn finished_walker() -> Journey { finished(walker, [3, 1, 2, 3]) }
+
 test "choosing the same keeps the later bests, and choosing differently forgets them" {
-  var journey = finished([:leg, :leg, :foot, :foot, :neck, :head], [3, 1, 2, 3])
+  var journey = finished_walker()
   expect journey.total() == 9
   expect journey.return_to(4) and journey.total() == 9
   expect journey.wake(:neck) and journey.total() == 9
   expect journey.return_to(4) and journey.wake(:arm) and journey.total() == 4
 }
 
-// A journey that was finished with these parts, and has since woken another at this checkpoint.
-pub fn changed(parts: [Part], checkpoint: Int, part: Part) -> Journey {
-  var journey = finished(parts, [3, 1, 2, 3])
+// The walker's finished journey, once another part has woken at this checkpoint.
+pub fn changed_walker(checkpoint: Int, part: Part) -> Journey {
+  var journey = finished_walker()
   if not (journey.return_to(checkpoint) and journey.wake(part)) { panic("that part can't wake") }
   journey
 }
@@ -105,14 +108,14 @@ pub fn changed(parts: [Part], checkpoint: Int, part: Part) -> Journey {
 fn reminders_of(journey: Journey) -> List<Part?> { List.filled_by(6, n => journey.reminder_at(n)) }
 
 test "choosing differently leaves the later choices as reminders, which reach and earn nothing" {
-  journey = changed([:leg, :leg, :foot, :foot, :neck, :head], 3, :arm)
+  journey = changed_walker(3, :arm)
   expect reminders_of(journey) == [none, none, none, none, :neck, :head]
   expect journey.body() == body_of([:leg, :leg, :foot, :arm]) and journey.total() == 3
   expect not journey.has_reached(4) and not journey.has_reached(5)
 }
 
 test "a second change remembers the newest choices, and the reminders beyond them" {
-  var journey = changed([:leg, :leg, :foot, :foot, :neck, :head], 3, :arm)
+  var journey = changed_walker(3, :arm)
   expect journey.return_to(2) and journey.wake(:arm)
   expect reminders_of(journey) == [none, none, none, :arm, :neck, :head]
 }
@@ -141,7 +144,7 @@ test "each checkpoint with no choice remembers the part that last woke there" (t
 }
 
 test "following the reminders passes over one that can't wake, until there's room for it" {
-  var journey = changed([:leg, :leg, :foot, :foot, :neck, :head], 0, :arm)
+  var journey = changed_walker(0, :arm)
   expect List.filled_by(7, n => journey.foresee(n)) == [
     none,
     (:leg, body_of([:arm, :leg])),

@@ -1,4 +1,4 @@
-import ./body { body_of }
+import ./body { body_of, walker }
 import ./journey { journey_through }
 
 fn after_crossing(parts: [Part]) -> Play {
@@ -36,8 +36,7 @@ test "a part can't be tried on before its limb, between checkpoints or at the en
 }
 
 test "each of the last four stretches begins with three pieces lying, and the others with none" {
-  parts = [Part.leg, :leg, :foot, :foot, :neck, :head]
-  pieces = List.filled_by(7, n => Play(journey_through(parts[..n])).attempt.glass.pieces)
+  pieces = List.filled_by(7, n => Play(journey_through(walker[..n])).attempt.glass.pieces)
   expect pieces.map(it => it.size) == [0, 0, 0, 3, 3, 3, 3]
 
   // Windrow is 2,328 long.

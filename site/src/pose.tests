@@ -1,8 +1,8 @@
-import ./body { body_of }
+import ./body { body_of, walker }
 
 test "a walker's feet are drawn on the sand and never in it, with the knees forward" {
   sand = Ground([])
-  var creature = Creature(body_of([:leg, :leg, :foot, :foot, :neck, :head])), footfalls = 0
+  var creature = Creature(body_of(walker)), footfalls = 0
   for _ in 0..600 {
     creature.step(sand, :right)
     pose = Pose.of(creature, sand)

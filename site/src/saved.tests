@@ -1,5 +1,5 @@
 import ./body { body_of }
-import ./journey { changed, journey_through }
+import ./journey { changed_walker, journey_through }
 
 type Checkpoint = Int where 0 <= it <= 6
 type Pieces = Int where 0 <= it <= 3
@@ -56,7 +56,7 @@ test "a save with more glass than a stretch has stops at that stretch" {
 }
 
 test "reminders come back through JSON, even those whose parts can't wake now" {
-  var journey = changed([:leg, :leg, :foot, :foot, :neck, :head], 1, :neck)
+  var journey = changed_walker(1, :neck)
   if each(false, true) { journey.arrive(Crossing { tumbles: 1 }) }
   if each(false, true) { expect journey.return_to(0) }
   restored = json.decode<Saved>(json.encode(Saved.of(journey))).restore()

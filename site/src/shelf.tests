@@ -1,7 +1,5 @@
-import ./body { Part, body_of }
-import ./journey { finished, journey_through }
-
-const walker = [Part.leg, :leg, :foot, :foot, :neck, :head]
+import ./body { body_of, walker }
+import ./journey { finished_walker, journey_through }
 
 test "a body keeps its best total, whatever order its parts woke in" {
   var shelf = Shelf()
@@ -14,7 +12,7 @@ test "a body keeps its best total, whatever order its parts woke in" {
 
 test "only a finished journey is shelved, and its glass counts wherever the log is" {
   expect finish_of(journey_through(walker)) is none
-  var journey = finished(walker, [3, 1, 2, 3])
+  var journey = finished_walker()
   expect finish_of(journey) == (body_of(walker), 9)
   expect journey.return_to(1) and finish_of(journey) == (body_of(walker), 9)
 }

@@ -1,8 +1,9 @@
 import test_tabs { BoundingBox, BrowserTab, becomes_true, css, role, wait }
-import ../finds { open_walker, shelf_in, walker }
-import ../journey { changed, finished }
+import ../body { walker }
+import ../journey { changed_walker }
 import ../player {
-  arrive, cross, highlighted, offers, open_game, open_saved, parts_drawn, place_of, resume,
+  arrive, cross, highlighted, marks, offers, open_game, open_saved, open_walker, parts_drawn,
+  place_of, resume, shelf_in,
 }
 import ../saved { Saved }
 
@@ -115,8 +116,7 @@ test "on a phone, one tap too many on the paddle doesn't erase the later checkpo
 test "on any screen, taps that go on where the paddles were change nothing as the log arrives" {
   set_time_limit(5m)
   (width, height) = each((480, 320), (320, 568), (820, 1100))
-  parts = [Part.leg, :leg, :foot, :foot, :neck, :head]
-  tab = resume(parts[..each(1, 6)])
+  tab = resume(walker[..each(1, 6)])
   tab.resize(width, height)
   paddles = tab.bounding_boxes(css(".paddle"))
   tab.key_down("right")
@@ -147,16 +147,11 @@ test "just the hand's card says that it holds glass, on a phone too" {
   expect tab.bounding_box(css(".knack")).overlaps(tab.bounding_box("Wake a hand"))
 }
 
-// Each mark, and then the title of the card that it's on.
-pub fn marks(tab: BrowserTab) -> List<Text> {
-  tab.texts(css(".offer mark, .offer:has(mark) strong"))
-}
-
 fn sky(tab: BrowserTab) -> List<Text> { tab.texts(css(".caption p")) }
 
 test "after one change, Enter alone wakes the rest of the body, but only when it's pressed" {
   set_time_limit(5m)
-  tab = open_saved(Saved.of(finished(walker, [3, 1, 2, 3])))
+  tab = open_walker()
   tab.click("Go to checkpoint 4, where a second foot woke")
   tab.click("Wake an arm")
   expect parts_drawn(tab) == [1, 0, 2, 1, 0, 0]
@@ -204,7 +199,7 @@ test "another card can be picked, and is then the choice, while the later remind
 
 test "after two changes, the reminders lead to a body that has both" {
   set_time_limit(5m)
-  tab = open_saved(Saved.of(changed(walker, 3, :arm)))
+  tab = open_saved(Saved.of(changed_walker(3, :arm)))
   tab.click("Go to checkpoint 3, where a foot woke")
   tab.click("Wake an arm")
   for name in ["a second arm", "a neck", "a head"] {

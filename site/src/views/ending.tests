@@ -1,9 +1,11 @@
 import json
 import test_tabs { BrowserTab, css, wait }
-import ../body { Part }
-import ../finds { old_save, shelf_in, start_over, walker }
+import ../body { Part, walker }
 import ../journey { finished }
-import ../player { cross, numbers_in, offers, open_game, open_saved, parts_drawn, place_of, resume }
+import ../player {
+  cross, numbers_in, offers, old_save, open_game, open_saved, parts_drawn, place_of, resume,
+  shelf_in, start_over,
+}
 import ../saved { Saved }
 
 with test_tabs

@@ -1,5 +1,5 @@
 import test_tabs { css, wait }
-import ../body { Part }
+import ../body { walker }
 import ../player { numbers_in, place_of, resume }
 
 with test_tabs
@@ -7,8 +7,7 @@ with test_tabs
 test "only a body of three to five parts has a gauge, and only while it travels" {
   set_time_limit(120s)
   (size, has_arrived) = (each(0..=6), each(false, true))
-  parts = [Part.leg, :leg, :foot, :foot, :neck, :head]
-  tab = resume(parts[..size], has_arrived: has_arrived)
+  tab = resume(walker[..size], has_arrived: has_arrived)
   expect (tab.count(css(".gauge")) == 1) == ([3, 4, 5].has(size) and not has_arrived)
 }
 

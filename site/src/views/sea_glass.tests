@@ -1,8 +1,6 @@
 import test_tabs { BrowserTab, becomes_true, css, wait }
 import ../body { Part, body_of }
-import ../journey { finished }
-import ../player { glass_drawn, go_carefully, open_saved, place_of, resume }
-import ../saved { Saved }
+import ../player { glass_drawn, go_carefully, open_walker, place_of, resume }
 
 with test_tabs
 
@@ -92,7 +90,7 @@ test "a careful crossing earns three pieces, and a retry or a reload puts back t
 
 test "the total and the trail keep the later bests, until a different part wakes" {
   set_time_limit(120s)
-  tab = open_saved(Saved.of(finished([:leg, :leg, :foot, :foot, :neck, :head], [3, 1, 2, 3])))
+  tab = open_walker()
   tab.click("Go to checkpoint 1, where a leg woke")
   expect tally(tab) == ["Total 9 of 12"]
   tab.click("Go to checkpoint 5, where a neck woke")

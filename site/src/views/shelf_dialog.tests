@@ -1,8 +1,5 @@
 import test_tabs { BrowserTab, css, role, wait }
-import ../finds { walker }
-import ../journey { finished }
-import ../player { open_game, open_saved, parts_drawn }
-import ../saved { Saved }
+import ../player { open_game, open_walker, parts_drawn }
 
 with test_tabs
 
@@ -37,7 +34,7 @@ test "the 19 silhouettes have 19 names, and each shows when it's pointed at or f
 
 test "a body that's found is named too, and only the others are called not found" {
   set_time_limit(120s)
-  tab = open_saved(Saved.of(finished(walker, [3, 1, 2, 3])))
+  tab = open_walker()
   tab.press("b")
   tab.hover(css(".found .best"))
   expect name_shown(tab) == [walkers_name]

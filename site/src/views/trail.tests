@@ -1,10 +1,11 @@
 import json
 import test_tabs { BrowserTab, css, wait }
-import ../finds { shelf_in, start_over, walker }
-import ../journey { changed, finished }
-import ../player { cross, offers, open_game, open_saved, parts_drawn, place_of, resume }
+import ../journey { changed_walker }
+import ../player {
+  cross, marks, offers, open_game, open_saved, open_walker, parts_drawn, place_of, resume, shelf_in,
+  start_over,
+}
 import ../saved { Saved }
-import ./choice { marks }
 
 with test_tabs
 
@@ -106,7 +107,7 @@ fn expect_an_arm_at_checkpoint_4(tab: BrowserTab) {
 
 test "the trail faintly shows where the reminders lead, in every tab and after a reload" {
   set_time_limit(120s)
-  tab = open_saved(Saved.of(finished(walker, [3, 1, 2, 3])))
+  tab = open_walker()
   other = open_game()
   tab.click("Go to checkpoint 4, where a second foot woke")
   tab.click("Wake an arm")
@@ -120,7 +121,7 @@ test "the trail faintly shows where the reminders lead, in every tab and after a
 
 test "starting over clears the reminders" {
   set_time_limit(120s)
-  tab = open_saved(Saved.of(changed(walker, 3, :arm)))
+  tab = open_saved(Saved.of(changed_walker(3, :arm)))
   start_over(tab)
   expect stops(tab) == List.filled(6, Text("sun"))
   cross(tab)
@@ -140,7 +141,7 @@ test "a checkpoint where nothing woke has no reminder" {
 
 test "waking the same part again leaves every checkpoint reached, and none faint" {
   set_time_limit(120s)
-  tab = open_saved(Saved.of(finished(walker, [3, 1, 2, 3])))
+  tab = open_walker()
   tab.click("Go to checkpoint 4, where a second foot woke")
   tab.click("Wake a second foot")
   expect stops(tab) == List.filled(6, Text("body")) and tab.count(css("nav button:enabled")) == 7
@@ -148,7 +149,7 @@ test "waking the same part again leaves every checkpoint reached, and none faint
 }
 
 test "a reminder whose part couldn't wake leaves its checkpoint a sun" {
-  tab = open_saved(Saved.of(changed(walker, 0, :arm)))
+  tab = open_saved(Saved.of(changed_walker(0, :arm)))
   expect stops(tab) == ["body", "faint", "faint", "sun", "faint", "faint"]
   expect tab.is_disabled("Still ahead: checkpoint 4")
 }
