@@ -1,5 +1,5 @@
 import test_tabs { BrowserTab, becomes_true, css, open_tab, role, wait }
-import ./player { cross, numbers_in, open_game, parts_drawn, place_of, resume }
+import ./player { cross, numbers_in, open_game, parts_drawn, place_of, resume, screens }
 
 with test_tabs
 
@@ -248,12 +248,6 @@ test "on any screen, that notice covers no button on the way, at five cards or a
   expect tab.count(css(".offer")) == 5
   next = each("Go to checkpoint 4, where a hand woke", "Wake a hand", "Go to the other log")
   tab.press_in(role(:button, next), "enter")
-
-  screens = [
-    (320, 568), (375, 553), (390, 800), (480, 320), (568, 320), (800, 390), (820, 1100),
-    (1024, 768), (1280, 720),
-  ]
-
   for (width, height) in screens { expect_a_notice_that_covers_no_button(tab, width, height) }
 }
 

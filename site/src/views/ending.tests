@@ -4,7 +4,7 @@ import ../body { Part, walker }
 import ../journey { finished }
 import ../player {
   cross, numbers_in, offers, old_save, open_game, open_saved, parts_drawn, place_of, resume,
-  shelf_in, start_over,
+  screens, shelf_in, start_over,
 }
 import ../saved { Saved }
 
@@ -138,11 +138,6 @@ test "on any screen, nothing hides either log or the gift" {
   set_time_limit(5m)
   tab = open_saved(Saved.of(finished(walker, [3, 3, 3, 3])))
   wait(5s)
-  screens = [
-    (320, 568), (375, 553), (390, 740), (480, 320), (568, 320), (820, 1100), (1024, 768),
-    (1366, 660), (1280, 800),
-  ]
-
   for (width, height) in screens {
     tab.resize(width, height)
     covers =
