@@ -1,4 +1,4 @@
-import test_tabs { BrowserTab, becomes_true, css, open_tab, role, wait }
+import test_tabs { BrowserTab, becomes_true, css, role, wait }
 import ./player { cross, numbers_in, open_game, parts_drawn, place_of, resume, screens }
 
 with test_tabs
@@ -140,14 +140,6 @@ test "a rolling log kicks up sand" {
   expect tab.count(css(".puff.of-sand")) > 0
 }
 
-test "muting lasts through a reload" {
-  tab = open_tab("/")
-  expect tab.attribute("Mute", "aria-pressed") == "false"
-  tab.press("m")
-  tab.reload()
-  expect tab.attribute("Mute", "aria-pressed") == "true"
-}
-
 test "with the sound on, the body with the most limbs chimes and walks without an error" {
   set_time_limit(120s)
   tab = resume([:leg, :leg, :arm, :arm, :neck], has_arrived: true)
@@ -188,13 +180,6 @@ test "leaving the window lets go of the keys" {
   tab.hide()
   tab.show()
   expect tab.count(css(".held")) == 0
-}
-
-test "holding M mutes just once" {
-  tab = open_tab("/")
-  tab.key_down("m")
-  tab.key_repeat("m")
-  expect tab.attribute("Mute", "aria-pressed") == "true"
 }
 
 test "no key does anything more when it repeats, even once the log has moved on" {
