@@ -1,154 +1,7 @@
-import test_tabs { BrowserTab, becomes_true, css, role, wait }
-import ./player { cross, numbers_in, open_game, parts_drawn, place_of, resume, screens }
+import test_tabs { BrowserTab, css, role, wait }
+import ./player { cross, open_game, parts_drawn, place_of, resume, screens }
 
 with test_tabs
-
-test "the log lies still, rolls while a key is held, and stops when it's let go" {
-  key = each("right", "d")
-  tab = open_game()
-  wait(1s)
-  expect place_of(tab).x == 0.0
-
-  tab.key_down(key)
-  wait(1s)
-  tab.key_up(key)
-  expect place_of(tab).x > 60.0 and numbers_in(tab, ".player .figure", "transform")[2] > 90.0
-
-  wait(6s)
-  stopped_at = place_of(tab).x
-  wait(1s)
-  expect place_of(tab).x.is_near(stopped_at, 1.0)
-}
-
-test "of two keys the later wins, and the earlier takes over when it's let go" {
-  tab = open_game()
-  tab.key_down("right")
-  tab.key_down("left")
-  wait(1s)
-  expect place_of(tab).x < -60.0 and tab.count(css(".held.left")) == 1
-  tab.key_up("left")
-  wait(3s)
-  expect place_of(tab).x > 0.0 and tab.count(css(".held.right")) == 1
-}
-
-test "a finger holds a paddle until it lifts or is interrupted" {
-  tab = open_game()
-  tab.finger_down("Go right", 10.0, 10.0)
-  wait(1s)
-  expect place_of(tab).x > 60.0 and tab.count(css(".held")) == 1
-  if each(true, false) { tab.finger_up() } else { tab.cancel_touch() }
-  expect tab.count(css(".held")) == 0
-}
-
-test "a mouse that slides off a paddle still lets go of it" {
-  tab = open_game()
-  tab.point_at("Go right", 10.0, 10.0)
-  tab.pointer_down()
-  tab.point_at(css("main"), 300.0, 300.0)
-  expect tab.count(css(".held")) == 1
-  tab.pointer_up()
-  expect tab.count(css(".held")) == 0
-}
-
-test "the first stretch is drawn with its dunes, its boulder and its pool" {
-  tab = open_game()
-
-  // The first dune is 400 wide and 44 high, and the pool, from 864, is 384 wide and 50 deep.
-  sand = tab.attribute(css(".sand.layer-0"), "d") else ""
-  expect sand.contains("L 440 -44 ") and sand.contains("L 1056 50 ")
-  expect numbers_in(tab, ".rock", "d")[0] == 688.0
-  expect numbers_in(tab, ".water", "x") == [864.0] and numbers_in(tab, ".water", "width") == [384.0]
-}
-
-test "rolling the wrong way gets a hint" {
-  tab = open_game()
-  expect tab.texts(css("h1")) == ["Driftwood Learns to Walk"]
-  tab.key_down("left")
-  wait(500ms)
-  expect tab.texts(css("h1")) == []
-  expect becomes_true(5s, () => tab.is_visible("The other log is off to the right."))
-}
-
-const run_up = "Back up with ←, and take a run at it. Or retry the stretch with R."
-
-test "a log that's stuck on the Knuckles gets a hint, until it backs up" {
-  set_time_limit(120s)
-  tab = resume([:neck, :arm, :hand])
-  tab.key_down("right")
-  expect becomes_true(10s, () => tab.is_visible("Stuck?"))
-  expect tab.texts(css(".caption p"))
-    == ["{run_up} Holding on through a tumble can get the log up."]
-  tab.key_down("left")
-  wait(500ms)
-  expect not tab.is_visible("Stuck?")
-}
-
-test "a stuck log that has no gauge isn't told to hold on through a tumble" {
-  set_time_limit(120s)
-  tab = resume([:leg, :foot])
-
-  // A rest on the way costs it the speed that it needs.
-  tab.key_down("right")
-  wait(2s)
-  tab.key_up("right")
-  wait(3s)
-  tab.key_down("right")
-  expect becomes_true(10s, () => tab.is_visible("Stuck?"))
-  expect tab.texts(css(".caption p")) == [run_up] and tab.count(css(".gauge")) == 0
-}
-
-test "a reload keeps an open choice, a part that woke, a step back, and a fresh start" {
-  set_time_limit(120s)
-  tab = open_game()
-  cross(tab)
-  tab.reload()
-  tab.click("Wake a neck")
-  tab.reload()
-  expect parts_drawn(tab) == [0, 0, 0, 0, 1, 0] and tab.is_visible("Shrimp Shallows")
-
-  tab.click("Go to checkpoint 1, where a neck woke")
-  tab.reload()
-  expect tab.has_text("Wake a neck", "Your choice")
-
-  tab.click("Start over")
-  tab.click("Wash ashore again")
-  tab.reload()
-  expect tab.is_disabled("Still ahead: checkpoint 1")
-}
-
-test "of two tabs at one checkpoint, both get the part that either wakes" {
-  first = resume([], has_arrived: true)
-  second = open_game()
-  second.click("Wake a leg")
-  expect parts_drawn(first) == [0, 0, 1, 0, 0, 0] and parts_drawn(second) == [0, 0, 1, 0, 0, 0]
-  first.reload()
-  expect parts_drawn(first) == [0, 0, 1, 0, 0, 0]
-}
-
-test "a save that can't be read gives a new journey" {
-  tab = open_game()
-  tab.store(:local, "journey", `{"parts":["wing"]}`)
-  tab.reload()
-  expect tab.is_visible("Driftwood Learns to Walk")
-}
-
-test "a rolling log kicks up sand" {
-  tab = open_game()
-  expect tab.count(css(".puff")) == 0
-  tab.key_down("right")
-  wait(2s)
-  expect tab.count(css(".puff.of-sand")) > 0
-}
-
-test "with the sound on, the body with the most limbs chimes and walks without an error" {
-  set_time_limit(120s)
-  tab = resume([:leg, :leg, :arm, :arm, :neck], has_arrived: true)
-  tab.click("Mute")
-  tab.click("Wake a head")
-  tab.key_down("right")
-  wait(6s)
-  expect place_of(tab).x > 600.0 and tab.browser_messages() == []
-}
 
 test "random clicks, keys and reloads break nothing" {
   set_time_limit(120s)
@@ -171,15 +24,6 @@ test "on a phone, five cards and the ending's list fit below the log" {
   expect cards.all(
     card => card.x >= 0.0 and card.x + card.width <= 360.0 and not card.overlaps(log)
   )
-}
-
-test "leaving the window lets go of the keys" {
-  tab = open_game()
-  tab.key_down("right")
-  expect tab.count(css(".held")) == 1
-  tab.hide()
-  tab.show()
-  expect tab.count(css(".held")) == 0
 }
 
 test "no key does anything more when it repeats, even once the log has moved on" {

@@ -3,31 +3,13 @@ import test_tabs { BrowserTab, css, role, wait }
 import ./body { Part, body_of, walker }
 import ./journey { Crossing, finished_walker }
 import ./player {
-  go_carefully, old_save, open_game, open_saved, open_walker, parts_drawn, place_of, resume,
-  shelf_in, start_over,
+  go_carefully, old_save, open_game, open_saved, open_walker, parts_drawn, shelf_in, start_over,
 }
 import ./saved { Saved }
 
 with test_tabs
 
 const climber = [Part.arm, :arm, :hand, :hand, :leg, :leg]
-
-test "the shelf begins as 19 silhouettes, and play waits while it's open" {
-  tab = resume([:leg, :leg, :foot])
-  tab.key_down("right")
-  wait(1300ms)
-  tab.press("b")
-  expect tab.is_visible("0 of 19 found") and tab.count(css(".silhouette .figure")) == 19
-
-  place = place_of(tab)
-  tab.key_up("right")
-  tab.press("r")
-  wait(3s)
-  expect place_of(tab) == place and tab.count(css(".gauge.warned")) == 1
-  tab.press("escape")
-  wait(1s)
-  expect place_of(tab) != place and tab.is_visible("Steady")
-}
 
 test "a finished body is on every tab's shelf, and stays after another choice or Start over" {
   set_time_limit(120s)

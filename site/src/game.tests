@@ -2,10 +2,45 @@ import json
 import random
 import test_tabs { BrowserTab, css }
 import ./journey { Crossing, Journey, journey_through }
-import ./player { cross, open_game, resume }
+import ./player { cross, open_game, parts_drawn, resume }
 import ./saved { Saved }
 
 with test_tabs
+
+test "a reload keeps an open choice, a part that woke, a step back, and a fresh start" {
+  set_time_limit(120s)
+  tab = open_game()
+  cross(tab)
+  tab.reload()
+  tab.click("Wake a neck")
+  tab.reload()
+  expect parts_drawn(tab) == [0, 0, 0, 0, 1, 0] and tab.is_visible("Shrimp Shallows")
+
+  tab.click("Go to checkpoint 1, where a neck woke")
+  tab.reload()
+  expect tab.has_text("Wake a neck", "Your choice")
+
+  tab.click("Start over")
+  tab.click("Wash ashore again")
+  tab.reload()
+  expect tab.is_disabled("Still ahead: checkpoint 1")
+}
+
+test "a save that can't be read gives a new journey" {
+  tab = open_game()
+  tab.store(:local, "journey", `{"parts":["wing"]}`)
+  tab.reload()
+  expect tab.is_visible("Driftwood Learns to Walk")
+}
+
+test "of two tabs at one checkpoint, both get the part that either wakes" {
+  first = resume([], has_arrived: true)
+  second = open_game()
+  second.click("Wake a leg")
+  expect parts_drawn(first) == [0, 0, 1, 0, 0, 0] and parts_drawn(second) == [0, 0, 1, 0, 0, 0]
+  first.reload()
+  expect parts_drawn(first) == [0, 0, 1, 0, 0, 0]
+}
 
 test "a tab that was left open doesn't erase the checkpoints that another has reached" {
   set_time_limit(120s)

@@ -126,3 +126,6 @@ pub fn shelf_in(tab: BrowserTab) -> List<Text> {
   tab.click("Close")
   lines
 }
+
+// The words under the heading in the sky.
+pub fn sky(tab: BrowserTab) -> List<Text> { tab.texts(css(".caption p")) }

@@ -3,14 +3,12 @@ import json
 import test_tabs { BrowserTab, css, wait }
 import ./journey { changed_walker }
 import ./player {
-  cross, marks, offers, open_game, open_saved, open_walker, parts_drawn, resume, shelf_in,
+  cross, marks, offers, open_game, open_saved, open_walker, parts_drawn, resume, shelf_in, sky,
   start_over,
 }
 import ./saved { Saved }
 
 with test_tabs
-
-fn sky(tab: BrowserTab) -> List<Text> { tab.texts(css(".caption p")) }
 
 test "after one change, Enter alone wakes the rest of the body, but only when it's pressed" {
   set_time_limit(5m)

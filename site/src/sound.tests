@@ -1,5 +1,5 @@
-import test_tabs { BrowserTab, wait }
-import ./player { open_game, resume }
+import test_tabs { wait }
+import ./player { open_game, place_of, resume }
 
 // Like a browser's, it runs only once it's been started, and it may not allow that at first.
 type FakeSpeaker { refusals: Int = 0, has_started: Bool = false }
@@ -74,4 +74,15 @@ test "however it's muted and unmuted, a rolling log is heard just when Mute is o
     if uses_key { tab.press("m") } else { tab.click("Mute") }
     wants_quiet = not wants_quiet
   }
+}
+
+test "with the sound on, the body with the most limbs chimes and walks without an error"
+    with test_tabs {
+  set_time_limit(120s)
+  tab = resume([:leg, :leg, :arm, :arm, :neck], has_arrived: true)
+  tab.click("Mute")
+  tab.click("Wake a head")
+  tab.key_down("right")
+  wait(6s)
+  expect place_of(tab).x > 600.0 and tab.browser_messages() == []
 }

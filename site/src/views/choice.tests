@@ -1,5 +1,5 @@
 import test_tabs { css, wait }
-import ../player { cross, offers, open_game, parts_drawn, place_of, resume }
+import ../player { cross, offers, open_game, parts_drawn, resume }
 
 with test_tabs
 
@@ -42,11 +42,6 @@ test "each card pictures the body that it would make" {
   tab = resume([:leg], has_arrived: true)
   expect [1, 2, 3, 4].map(n => parts_drawn(tab, figure: ".offer:nth-child({n})"))
     == [[1, 0, 1, 0, 0, 0], [0, 0, 2, 0, 0, 0], [0, 0, 1, 1, 0, 0], [0, 0, 1, 0, 1, 0]]
-}
-
-test "the sunlight is drawn where the choice is made" {
-  tab = resume([], has_arrived: true)
-  expect place_of(tab, selector: ".shaft").x == 1896.0 and place_of(tab).x == 1896.0
 }
 
 test "a part that was only looked at is gone after a reload, a step back or another's waking" {

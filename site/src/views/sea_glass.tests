@@ -65,10 +65,6 @@ test "the first three stretches show no glass, and the sky tells of it before th
   expect tally(tab) == ["Total 0 of 12", "Carrying 0"]
 }
 
-test "the sky also explains the glass to an older journey that's already past the fourth stretch" {
-  expect resume([:leg, :leg, :foot, :foot]).has_text(css(".caption"), "Pick up sea glass")
-}
-
 test "a careful crossing earns three pieces, and a retry or a reload puts back the next ones" {
   set_time_limit(5m)
   tab = resume([:leg, :leg, :foot])

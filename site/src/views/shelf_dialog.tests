@@ -1,11 +1,28 @@
 import test_tabs { BrowserTab, css, role, wait }
-import ../player { open_game, open_walker, parts_drawn }
+import ../player { open_game, open_walker, parts_drawn, place_of, resume }
 
 with test_tabs
 
 const walkers_name = "2 legs, 2 feet, 1 neck, 1 head"
 
 fn name_shown(tab: BrowserTab) -> List<Text> { tab.texts(css("#shelf-name")) }
+
+test "the shelf begins as 19 silhouettes, and play waits while it's open" {
+  tab = resume([:leg, :leg, :foot])
+  tab.key_down("right")
+  wait(1300ms)
+  tab.press("b")
+  expect tab.is_visible("0 of 19 found") and tab.count(css(".silhouette .figure")) == 19
+
+  place = place_of(tab)
+  tab.key_up("right")
+  tab.press("r")
+  wait(3s)
+  expect place_of(tab) == place and tab.count(css(".gauge.warned")) == 1
+  tab.press("escape")
+  wait(1s)
+  expect place_of(tab) != place and tab.is_visible("Steady")
+}
 
 test "the 19 silhouettes have 19 names, and each shows when it's pointed at or focused" {
   set_time_limit(120s)
