@@ -1,7 +1,8 @@
 import test_tabs { becomes_true, css, role, wait }
 import ./body { walker }
 import ./player {
-  arrive, highlighted, marks, open_game, open_walker, parts_drawn, place_of, resume,
+  arrive, cross, highlighted, marks, open_game, open_walker, outcome, parts_drawn, place_of, point,
+  resume,
 }
 
 with test_tabs
@@ -140,4 +141,67 @@ test "no moving key moves a marked choice for a second after arriving, and then 
     tab.press(back)
     expect highlighted(tab) == [card]
   }
+}
+
+test "the keys move the choice at once where a reminder can't wake" {
+  set_time_limit(120s)
+  tab = resume([:leg, :foot])
+  tab.click("Go to checkpoint 1, where a leg woke")
+  tab.click("Wake an arm")
+  arrive(tab)
+  wait(200ms)
+  expect marks(tab) == [] and highlighted(tab) == ["Wake a second arm"]
+  tab.press("right")
+  expect highlighted(tab) == ["Wake a hand"]
+}
+
+test "the keys move a marked choice at once after a reload, even if the log has just arrived" {
+  set_time_limit(120s)
+  tab = open_walker()
+  tab.click("Go to checkpoint 3, where a foot woke")
+  tab.click("Wake a foot")
+  arrive(tab)
+  tab.reload()
+  expect highlighted(tab) == ["Wake a second foot"]
+  tab.press("right")
+  expect highlighted(tab) == ["Wake a neck"]
+}
+
+test "the keys move a marked choice at once when another tab has opened it, and just in this tab" {
+  set_time_limit(120s)
+  first = resume([:leg, :foot])
+  has_just_arrived = each(false, true)
+  second = open_game()
+  if has_just_arrived { arrive(first) } else { cross(first) }
+  second.click("Go to checkpoint 1, where a leg woke")
+  expect marks(first) == ["Your choice", "Wake a leg"]
+  first.press("right")
+  expect highlighted(first) == ["Wake a neck"] and highlighted(second) == ["Wake a leg"]
+}
+
+test "the ending's start over ignores a click just after arriving, and later asks" {
+  set_time_limit(120s)
+  tab = resume(walker)
+  arrive(tab)
+  wait(200ms)
+  link = tab.bounding_box("start over")
+  point(tab, link.x + link.width / 2.0, link.y + link.height / 2.0)
+  tab.pointer_down()
+  tab.pointer_up()
+  expect tab.count(role(:dialog)) == 0
+
+  wait(2s)
+  before = (tab.screen(), tab.stored(:local, "journey"))
+  for key in ["r", "enter"] {
+    tab.press(key)
+    expect (tab.screen(), tab.stored(:local, "journey")) == before
+  }
+
+  tab.click("start over")
+  expect tab.has_text(role(:dialog), "Start over?")
+  tab.click("Cancel")
+  total = "You brought 3 of 12 pieces of sea glass."
+  expect outcome(tab) == [total, "A new body for your shelf!"]
+  tab.reload()
+  expect outcome(tab) == [total]
 }

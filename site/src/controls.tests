@@ -1,5 +1,5 @@
 import test_tabs { css, wait }
-import ./player { numbers_in, open_game, place_of }
+import ./player { highlighted, numbers_in, open_game, place_of, resume }
 
 with test_tabs
 
@@ -57,4 +57,21 @@ test "leaving the window lets go of the keys" {
   tab.hide()
   tab.show()
   expect tab.count(css(".held")) == 0
+}
+
+test "with Ctrl or Alt, a moving key moves neither the log nor the choice" {
+  (modifier, key) = each(("ctrl", "right"), ("alt", "d"))
+  is_choosing = each(false, true)
+  tab = if is_choosing { resume([], has_arrived: true) } else { open_game() }
+  before = (place_of(tab).x, highlighted(tab))
+  tab.key_down(modifier)
+  tab.key_down(key)
+  wait(1s)
+  expect (place_of(tab).x, highlighted(tab)) == before and tab.count(css(".held")) == 0
+
+  tab.key_up(key)
+  tab.key_up(modifier)
+  tab.key_down(key)
+  wait(1s)
+  expect (place_of(tab).x, highlighted(tab)) != before
 }

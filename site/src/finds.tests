@@ -3,7 +3,8 @@ import test_tabs { BrowserTab, css, role, wait }
 import ./body { Part, body_of, walker }
 import ./journey { Crossing, finished_walker }
 import ./player {
-  go_carefully, old_save, open_game, open_saved, open_walker, parts_drawn, shelf_in, start_over,
+  go_carefully, highlighted, old_save, open_game, open_saved, open_walker, outcome, parts_drawn,
+  shelf_in, start_over,
 }
 import ./saved { Saved }
 
@@ -76,6 +77,17 @@ test "a better total is shelved at the checkpoint, and outlasts a different choi
   expect shelf_in(tab) == ["1 of 19 found", "11 of 12"]
 }
 
+test "the news of a best stays while a part is tried on, and is gone after a reload" {
+  set_time_limit(5m)
+  tab = open_walker()
+  improve_the_whaleback(tab)
+  tab.focus("Wake an arm")
+  expect highlighted(tab) == ["Wake an arm"] and news_in(tab) == ["A new best for your shelf!"]
+  tab.reload()
+  expect highlighted(tab) == ["Wake a neck"] and news_in(tab) == []
+  expect shelf_in(tab) == ["1 of 19 found", "11 of 12"]
+}
+
 test "a best that was told at a checkpoint isn't news at the ending, and stays on the shelf" {
   set_time_limit(5m)
   tab = open_walker()
@@ -84,7 +96,7 @@ test "a best that was told at a checkpoint isn't news at the ending, and stays o
   improve_the_whaleback(tab)
   expect news_in(tab) == ["A new best for your shelf!"]
   tab.click("Go to the other log")
-  expect tab.texts(css(".outcome > *")) == ["You brought 11 of 12 pieces of sea glass."]
+  expect outcome(tab) == ["You brought 11 of 12 pieces of sea glass."]
 
   tab.click("Go to checkpoint 5, where a neck woke")
   expect news_in(tab) == []

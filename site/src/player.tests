@@ -84,6 +84,9 @@ pub fn go_carefully(tab: BrowserTab, key: Str, is_done: fn() -> Bool) {
   panic("the log didn't get there")
 }
 
+// Moves the mouse to a place in the window, whatever is there.
+pub fn point(tab: BrowserTab, x: F64, y: F64) { tab.point_at(css("main"), x, y) }
+
 pub fn start_over(tab: BrowserTab) {
   tab.click("Start over")
   tab.click("Wash ashore again")
@@ -129,3 +132,5 @@ pub fn shelf_in(tab: BrowserTab) -> List<Text> {
 
 // The words under the heading in the sky.
 pub fn sky(tab: BrowserTab) -> List<Text> { tab.texts(css(".caption p")) }
+
+pub fn outcome(tab: BrowserTab) -> List<Text> { tab.texts(css(".outcome > *")) }

@@ -1,11 +1,8 @@
 // A mouse that only lies where a card has opened isn't pointing at it.
 import test_tabs { BoundingBox, BrowserTab, css, role, wait }
-import ./player { arrive, cross, highlighted, offers, open_walker, parts_drawn, resume }
+import ./player { arrive, cross, highlighted, offers, open_walker, parts_drawn, point, resume }
 
 with test_tabs
-
-// Moves the mouse to a place in the window, whatever is there.
-fn point(tab: BrowserTab, x: F64, y: F64) { tab.point_at(css("main"), x, y) }
 
 // Moves it a few pixels at a time, as a hand would.
 fn glide(tab: BrowserTab, x: F64, from: F64, to: F64) {
@@ -109,4 +106,13 @@ test "after arriving, a mouse tries on the card that it comes onto, and a click 
   tab.pointer_down()
   tab.pointer_up()
   expect offers(tab) == [] and parts_drawn(tab) == [0, 0, 0, 0, 1, 0]
+}
+
+test "after a reload at an open choice, the mouse's first move tries a part on" {
+  set_time_limit(120s)
+  tab = resume([:leg], has_arrived: true)
+  neck = tab.bounding_box("Wake a neck")
+  expect highlighted(tab) == ["Wake an arm"]
+  point(tab, neck.x + 90.0, neck.y + 90.0)
+  expect highlighted(tab) == ["Wake a neck"] and parts_drawn(tab) == [0, 0, 1, 0, 1, 0]
 }

@@ -1,5 +1,6 @@
 import test_tabs { becomes_true, css, wait }
-import ../player { open_game, resume, sky }
+import ../body { walker }
+import ../player { open_game, open_walker, resume, sky }
 
 with test_tabs
 
@@ -41,4 +42,38 @@ test "a stuck log that has no gauge isn't told to hold on through a tumble" {
 
 test "the sky also explains the glass to an older journey that's already past the fourth stretch" {
   expect resume([:leg, :leg, :foot, :foot]).has_text(css(".caption"), "Pick up sea glass")
+}
+
+const glass_lesson =
+  "Pick up sea glass for the other log. A tumble spills it, so let go when the gauge warns you."
+
+test "the sky recalls an earlier choice, and has advice for each stretch" {
+  set_time_limit(120s)
+  tab = open_walker()
+  tab.click("Go to checkpoint 4, where a second foot woke")
+  expect sky(tab)
+    == ["You woke a second foot here. Wake something else, and the way on starts afresh."]
+  tab.click("Wake a second foot")
+  expect sky(tab)
+    == ["Tottering now, with the same two keys. Let go now and then to keep your balance."]
+
+  tab.click("Go to checkpoint 5, where a neck woke")
+  tab.click("Wake a neck")
+  expect sky(tab) == ["Toddling now, with the same two keys. Hold → to go on."]
+
+  tab.click("Go to checkpoint 3, where a foot woke")
+  tab.click("Wake a foot")
+  expect sky(tab) == ["Lurching now. {glass_lesson}"]
+}
+
+test "while the total is 0, the sky explains the glass to each body that has a gauge" {
+  set_time_limit(120s)
+  tab = resume(walker, has_arrived: true)
+  tab.click("Go to checkpoint 5, where a neck woke")
+  tab.click("Wake a neck")
+  expect sky(tab) == ["Toddling now. {glass_lesson}"]
+
+  tab.click("Go to checkpoint 6, where a head woke")
+  tab.click("Wake a head")
+  expect sky(tab) == ["Walking now, with the same two keys. Hold → to go on."]
 }

@@ -3,8 +3,8 @@ import test_tabs { BrowserTab, css, wait }
 import ../body { Part, walker }
 import ../journey { finished }
 import ../player {
-  cross, numbers_in, offers, old_save, open_game, open_saved, parts_drawn, place_of, resume,
-  screens, shelf_in, start_over,
+  cross, numbers_in, offers, old_save, open_game, open_saved, outcome, parts_drawn, place_of,
+  resume, screens, shelf_in, start_over,
 }
 import ../saved { Saved }
 
@@ -96,8 +96,6 @@ fn finish(tab: BrowserTab, parts: [Part], earned: [Size]) {
   tab.store(:local, "journey", json.encode(saved))
   cross(tab)
 }
-
-fn outcome(tab: BrowserTab) -> List<Text> { tab.texts(css(".outcome > *")) }
 
 test "the other log is given each piece, and the ending says just when a body or its best is new" {
   set_time_limit(5m)
