@@ -33,6 +33,7 @@ pub live journey = @play.journey
 pub live attempt = @play.attempt
 pub live procession = @play.procession
 pub live eyed = @play.eyed
+pub live marked_card = @journey.marked_card()
 pub live ground = @journey.stretch().ground
 pub live pose = @play.pose()
 

@@ -69,6 +69,10 @@ pub type Journey {
 
 pub type Phase = traveling | choosing | ended
 
+// The part that last woke at a checkpoint, and the body that it makes there.
+pub data Mark { kind: MarkKind, part: Part, body: Body }
+pub type MarkKind = choice | reminder
+
 pub fn Journey.new() -> Journey {
   claim result.phase() == :traveling and result.body() == Body.bare()
   claim result.stages.size == 1 and not result.has_reached(0)
@@ -114,7 +118,7 @@ pub fn Journey.reminder_at(self, checkpoint: Int) -> Part? {
 }
 
 // The reminder for the choice that's open, if its part is on offer.
-pub fn Journey.last_time(self) -> Part? {
+pub spec fn Journey.last_time(self) -> Part? {
   claim every part: Part {
     (result == part)
       == (@phase() == :choosing and @reminder_at(@at) == part and @body().can_wake(part))
@@ -145,6 +149,36 @@ pub fn Journey.foresee(self, checkpoint: Int) -> (Part, Body)? {
   }
 
   if body.can_wake(part) { (part, body.waking(part)) } else { none }
+}
+
+// What a checkpoint shows: its choice, or else its reminder if that could wake.
+pub fn Journey.mark_at(self, checkpoint: Int) -> Mark? {
+  if @choice_at(checkpoint) is some(part) {
+    return Mark { kind: :choice, part, body: @stages[checkpoint + 1].body() }
+  }
+
+  (part, body) = try @foresee(checkpoint)
+  Mark { kind: :reminder, part, body }
+}
+
+// The mark on one of the cards, while a choice is open.
+pub fn Journey.marked_card(self) -> Mark? {
+  claim every part: Part {
+    (result is some(mark) and mark.kind == :choice and mark.part == part)
+      == (@phase() == :choosing and @choice_at(@at) == part)
+  }
+
+  claim every part: Part {
+    (result is some(mark) and mark.kind == :reminder and mark.part == part)
+      == (@last_time() == part)
+  }
+
+  // The marked card is always one that's on offer.
+  claim if result is some(mark) {
+    @body().can_wake(mark.part) and mark.body.grew_from(@body(), mark.part)
+  }
+
+  if @phase() == :choosing { @mark_at(@at) } else { none }
 }
 
 spec fn Journey.last_woke_at(self, checkpoint: Int) -> Part? {

@@ -162,3 +162,15 @@ test "following the reminders passes over one that can't wake, until there's roo
 
   expect journey.foresee(3) == (:foot, body_of([:arm, :leg, :leg, :foot]))
 }
+
+test "a checkpoint is marked by its choice, or else by a reminder that could wake" {
+  var journey = changed_walker(0, :arm)
+  expect List.filled_by(7, n => journey.mark_at(n)?.kind)
+    == [:choice, :reminder, :reminder, none, :reminder, :reminder, none]
+  expect journey.marked_card() is none
+
+  journey.arrive(Crossing { tumbles: 1 })
+  expect journey.marked_card() == Mark { kind: :reminder, part: :leg, body: body_of([:arm, :leg]) }
+  expect journey.return_to(0)
+  expect journey.marked_card() == Mark { kind: :choice, part: :arm, body: body_of([:arm]) }
+}

@@ -62,7 +62,7 @@ fn staged(take journey: Journey, take attempt: Attempt) -> Play {
 
   var eyed: Part? = none
   if journey.phase() == :choosing {
-    part = journey.choice_at(journey.at) else journey.last_time() else journey.body().choices()[0]
+    part = journey.marked_card()?.part else journey.body().choices()[0]
     attempt.creature.reshape(journey.body().waking(part))
     eyed = part
   }

@@ -1,5 +1,4 @@
 // The few words in the sky that say what's happening, and what to do about it.
-import ../body { Part }
 import ../finds
 import ../game
 import ../glass
@@ -8,15 +7,18 @@ import ../words
 data Lines { heading: Text, detail: Text }
 
 live lines: Lines? = match game.journey.phase() {
-  :choosing => at_checkpoint()
+  :choosing => Lines { heading: "A patch of sunlight", detail: at_checkpoint() }
   :traveling => if game.attempt.has_begun { hint() } else { before_setting_off() }
   :ended => Lines { heading: "Together", detail: "It took every one of these bodies to get here." }
 }
 
-fn at_checkpoint() -> Lines {
-  heading = "A patch of sunlight"
-  if game.journey.last_time() is some(part) {
-    return Lines { heading, detail: "Last time you woke {name_on_card(part)} here." }
+fn at_checkpoint() -> Text {
+  if game.marked_card is some(mark) {
+    name = words.part_name(mark.body, mark.part)
+    return match mark.kind {
+      :choice => "You woke {name} here. Wake something else, and the way on starts afresh."
+      :reminder => "Last time you woke {name} here."
+    }
   }
 
   opening = if game.journey.at + 1 == glass.first_stretch {
@@ -25,17 +27,8 @@ fn at_checkpoint() -> Lines {
     "It's warm enough to wake one part."
   }
 
-  earlier = game.journey.choice_at(game.journey.at)
-    else return Lines { heading, detail: "{opening} Pick a card, or use ← → and Enter." }
-
-  name = name_on_card(earlier)
-  Lines {
-    heading,
-    detail: "You woke {name} here. Wake something else, and the way on starts afresh.",
-  }
+  "{opening} Pick a card, or use ← → and Enter."
 }
-
-fn name_on_card(part: Part) -> Text { words.part_name(game.journey.body().waking(part), part) }
 
 fn before_setting_off() -> Lines {
   if game.journey.at == 0 {

@@ -3,30 +3,28 @@ import widgets/list_keys
 import ../body { Part }
 import ../controls
 import ../game
+import ../journey { MarkKind }
 import ../routes { way_for }
 import ../words
 import ./figure { Portrait }
 import ./mouse
 
 pub view Choice() {
-  live earlier = game.journey.choice_at(game.journey.at)
-
   task open { mouse.note_cards_opening() }
 
   <section class="choice" aria-label="Parts that can wake">
     <div class="cards" class.untouchable={controls.expects_stray_taps}>
-      for part in game.journey.body().choices() {
-        <Card
-          part={part}
-          was_chosen={@earlier == part}
-          is_remembered={game.journey.last_time() == part}
-        />
-      }
+      for part in game.journey.body().choices() { <Card part={part}/> }
     </div>
   </section>
 }
 
-view Card(part: Part, was_chosen: Bool, is_remembered: Bool) {
+table mark_label(kind: MarkKind) -> Str {
+  :choice   => "Your choice"
+  :reminder => "Last time"
+}
+
+view Card(part: Part) {
   live body = game.journey.body().waking(part)
   live title = "Wake {words.part_name(@body, part)}"
 
@@ -41,8 +39,7 @@ view Card(part: Part, was_chosen: Bool, is_remembered: Bool) {
     on.pointermove={if event.touch or not mouse.is_resting { game.eye(part) }}
     on.click={game.wake(part)}
   >
-    if was_chosen { <mark>"Your choice"</mark> }
-    if is_remembered { <mark>"Last time"</mark> }
+    if game.marked_card is some(mark) and mark.part == part { <mark>{mark_label(mark.kind)}</mark> }
     <span class="picture"><Portrait body={@body} newest={part}/></span>
     <strong>{@title}</strong>
     <span id="about-{part.name}">
@@ -55,8 +52,7 @@ view Card(part: Part, was_chosen: Bool, is_remembered: Bool) {
 
 // The two keys that move the log also move along the cards.
 pub fn move(way: list_keys.Move) {
-  has_mark = (game.journey.choice_at(game.journey.at) else game.journey.last_time()) is not none
-  if has_mark and game.expects_stray_keys { return }
+  if game.marked_card is not none and game.expects_stray_keys { return }
 
   parts = game.journey.body().choices()
   current = parts.find_where(part => game.eyed == part)

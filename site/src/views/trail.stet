@@ -3,6 +3,7 @@ import icons { Icon }
 import ../body { Body, grown_size }
 import ../game
 import ../glass
+import ../journey { Mark }
 import ../words
 import ./figure { Portrait }
 import ./sea_glass { Pips }
@@ -38,35 +39,35 @@ fn percent_crossed(stage: Int) -> Int {
 
 view Stop(checkpoint: Int) {
   live is_here = game.journey.has_arrived and game.journey.at == checkpoint
+  live mark = game.journey.mark_at(checkpoint)
+  live label = label_for(checkpoint, @mark)
 
   <button
     class="plain stop"
     class.other-log={checkpoint == grown_size}
-    aria-label={label(checkpoint)}
+    aria-label={@label}
     aria-current={if @is_here { "step" } else { "false" }}
-    data-tip={label(checkpoint)}
+    data-tip={@label}
     disabled={not game.journey.has_reached(checkpoint)}
     on.click={game.return_to(checkpoint)}
   >
     if checkpoint == grown_size {
       <Portrait body={Body.bare()} is_asleep={not game.journey.has_reached(checkpoint)}/>
-    } else if game.journey.choice_at(checkpoint) is some(part) {
-      <Portrait body={game.journey.stages[checkpoint + 1].body()} newest={part}/>
-    } else if game.journey.foresee(checkpoint) is some((part, body)) {
-      <span class="faint"><Portrait body={body} newest={part}/></span>
+    } else if @mark is some(mark) {
+      match mark.kind {
+        :choice => <Portrait body={mark.body} newest={mark.part}/>
+        :reminder => <span class="faint"><Portrait body={mark.body} newest={mark.part}/></span>
+      }
     } else {
       <Icon name={icons.sun}/>
     }
   </button>
 }
 
-fn label(checkpoint: Int) -> Text {
+fn label_for(checkpoint: Int, shown: Mark?) -> Text {
   place = if checkpoint == grown_size { "the other log" } else { "checkpoint {checkpoint + 1}" }
   lead = if game.journey.has_reached(checkpoint) { "Go to {place}" } else { "Still ahead: {place}" }
-  if game.journey.foresee(checkpoint) is some((part, body)) {
-    return "{lead}, where {words.part_name(body, part)} woke last time"
-  }
-
-  part = game.journey.choice_at(checkpoint) else return lead
-  "{lead}, where {words.part_name(game.journey.stages[checkpoint + 1].body(), part)} woke"
+  mark = shown else return lead
+  woke = if mark.kind == :reminder { "woke last time" } else { "woke" }
+  "{lead}, where {words.part_name(mark.body, mark.part)} {woke}"
 }
