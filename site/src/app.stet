@@ -1,8 +1,9 @@
-// Driftwood Learns to Walk. This file lays out the page and hears the keyboard.
+// Driftwood Learns to Walk. This file lays out the page, runs its frames and hears the keyboard.
 import notices { Notices }
 import widgets/dialog
 import widgets/tooltips
 import ./controls
+import ./dialogs
 import ./game
 import ./sound
 import ./speaker { Speaker, WebAudio }
@@ -50,11 +51,22 @@ view Page() {
       :choosing => <Choice key={game.journey.at}/>
       :ended => <Ending/>
     }
-    if game.is_shelf_open { <ShelfDialog/> }
+    if dialogs.is_shelf_open { <ShelfDialog/> }
     <dialog.ConfirmDialog/>
     <tooltips.Tooltips/>
     <FocusKeeper id="page"/>
   </main>
+}
+
+task animate {
+  var last_frame = await Window.next_frame()
+  loop {
+    now = await Window.next_frame()
+
+    // A hidden tab gets no frames, so a long gap counts as a short one.
+    if not dialogs.is_shelf_open { game.advance(min(now - last_frame, 100.0) / 1000.0) }
+    last_frame = now
+  }
 }
 
 fn press(event: KeyEvent) {

@@ -1,4 +1,4 @@
-// The state of the game, and the loop that moves it.
+// The state of the game, and the moves that change it.
 import storage
 import ./body { Part, grown_size }
 import ./controls
@@ -14,9 +14,6 @@ live slot = storage.slot("journey", Saved {}, on.outside_change: catch_up())
 
 var play = Play(@slot.value.restore())
 pub var knocks = Knocks()
-
-// Play waits while this is true.
-pub var is_shelf_open = false
 
 // Whether the log crossed to this checkpoint, and wasn't put here by the trail or a save.
 pub var came_on_foot = false
@@ -47,20 +44,12 @@ const look_ahead = 110.0
 // How far the other log lies beyond the end of the last stretch.
 pub const meeting_gap = 150.0
 
-task animate {
+task open {
   finds.shelve(@journey)  // It may have been finished before there was a shelf.
   @camera = camera_target()
-  var last_frame = await Window.next_frame()
-  loop {
-    now = await Window.next_frame()
-
-    // A hidden tab gets no frames, so a long gap counts as a short one.
-    if not @is_shelf_open { advance(min(now - last_frame, 100.0) / 1000.0) }
-    last_frame = now
-  }
 }
 
-fn advance(seconds: F64) {
+pub fn advance(seconds: F64) {
   @play.advance(controls.push, seconds)
   if @journey.phase() == :traveling { follow_log() }
   @camera += (camera_target() - @camera) * easing(3.5, seconds)
@@ -105,14 +94,6 @@ pub fn start_over() {
   go_on_with(Journey())
   @camera = camera_target()
 }
-
-pub fn open_shelf() {
-  controls.release_all()
-  finds.catch_up()
-  @is_shelf_open = true
-}
-
-pub fn close_shelf() { @is_shelf_open = false }
 
 fn go_on_with(next: Journey) {
   place_log(next)

@@ -1,5 +1,6 @@
 // The other log and its gift, the ghosts, and the list of the bodies that they were.
 import ../controls
+import ../dialogs
 import ../game
 import ../glass
 import ../journey { Stage }
@@ -9,7 +10,6 @@ import ./backdrop { horizon }
 import ./figure { Figure, Portrait }
 import ./sea_glass { Pips, Shard }
 import ./svg
-import ./toolbar
 
 // It faces the way that the player comes from.
 pub view OtherLog(x: F64) {
@@ -55,7 +55,7 @@ pub view Ending() {
     </ol>
     <p class.untouchable={controls.expects_stray_taps}>
       "Pick a checkpoint above to grow another way, or "
-      <button class="link" on.click={toolbar.ask_to_start_over()}>"start over"</button>
+      <button class="link" on.click={dialogs.ask_to_start_over()}>"start over"</button>
       "."
     </p>
   </section>

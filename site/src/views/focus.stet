@@ -2,8 +2,8 @@
 // While a choice is open, only the keyboard may leave it there.
 import browser
 import page
+import ../dialogs
 import ../game
-import ./toolbar
 
 // The focus goes to the element that has this id. It draws nothing.
 pub view FocusKeeper(id: Str) {
@@ -19,8 +19,7 @@ pub view FocusKeeper(id: Str) {
 action take_back(id: Text) {
   restart if running
 
-  await until game.journey.phase() == :choosing
-    and not (game.is_shelf_open or toolbar.ask_to_start_over.running)
+  await until game.journey.phase() == :choosing and not dialogs.is_any_open
   await next_draw()
   if not page.exists(".offer:focus") { Window.focus(id) }
 }

@@ -3,8 +3,8 @@ import icons { Icon }
 import widgets/dialog
 import widgets/floating
 import ../body { Body }
+import ../dialogs
 import ../finds
-import ../game
 import ../glass { per_journey }
 import ../shelf { grown_bodies }
 import ../words
@@ -13,13 +13,13 @@ import ./figure { Portrait }
 pub view ShelfDialog() {
   var named: Int? = none
 
-  <dialog.Dialog class="shelf" aria-labelledby="shelf-title" on.close={game.close_shelf()}>
+  <dialog.Dialog class="shelf" aria-labelledby="shelf-title" on.close={dialogs.close_shelf()}>
     <header>
       <hgroup>
         <h2 id="shelf-title">"The shelf"</h2>
         <p>"{finds.all.found()} of {grown_bodies.size} found"</p>
       </hgroup>
-      <button on.click={game.close_shelf()}>"Close"</button>
+      <button on.click={dialogs.close_shelf()}>"Close"</button>
     </header>
     <ul>
       for n, body in grown_bodies key n {

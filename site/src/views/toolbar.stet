@@ -1,8 +1,7 @@
 // The commands that aren't moves, as buttons and as shortcuts.
 import icons { Icon }
-import widgets/dialog
 import widgets/shortcuts
-import ../controls
+import ../dialogs
 import ../game
 import ../sound
 
@@ -23,19 +22,9 @@ pub fn press(event: KeyEvent) {
 fn run(command: Command) {
   match command {
     :retry => game.retry()
-    :start_over => ask_to_start_over()
-    :shelf => game.open_shelf()
+    :start_over => dialogs.ask_to_start_over()
+    :shelf => dialogs.open_shelf()
     :mute => sound.toggle()
-  }
-}
-
-pub action ask_to_start_over() {
-  skip if running
-
-  controls.release_all()
-  detail = "The log goes back to the sea, and every checkpoint is forgotten. Your shelf is kept."
-  if await dialog.confirm("Start over?", detail: detail, accept: "Wash ashore again") {
-    game.start_over()
   }
 }
 
