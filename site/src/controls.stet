@@ -25,17 +25,6 @@ pub fn release(source: Str) { @holds.retain(hold => hold.source != source) }
 // The buttons go away at a checkpoint, and then can't report that a finger has lifted.
 pub fn release_all() { @holds = [] }
 
-// Someone who was tapping a paddle goes on for a moment after it has gone. Until then, whatever
-// takes its place has to ignore taps.
-pub live expects_stray_taps = retire_paddles.running
-
-pub action retire_paddles() {
-  restart if running
-
-  release_all()
-  await sleep(1s)
-}
-
 // A key that's let go in another window is never reported.
 task release_on_blur {
   loop {

@@ -1,5 +1,6 @@
 // The state of the game, and the moves that change it.
 import storage
+import ./arrival
 import ./body { Part, grown_size }
 import ./controls
 import ./finds
@@ -14,13 +15,6 @@ live slot = storage.slot("journey", Saved {}, on.outside_change: catch_up())
 
 var play = Play(@slot.value.restore())
 pub var knocks = Knocks()
-
-// Whether the log crossed to this checkpoint, and wasn't put here by the trail or a save.
-pub var came_on_foot = false
-
-// The gauge teaches a player to let go and press again, so a press may come just after the log has
-// arrived.
-pub live expects_stray_keys = @came_on_foot and controls.expects_stray_taps
 
 // The place that the picture is centered on, measured from the start of this stretch.
 pub var camera = Vector(look_ahead, 0.0)
@@ -59,9 +53,9 @@ fn follow_log() {
   for knock in @knocks.listen(@pose, @ground) { sound.knock(knock) }
   if not @play.arrive() { return }
 
-  @came_on_foot = true
+  arrival.begin()
+  controls.release_all()
   save()
-  controls.retire_paddles()
   if @journey.phase() == :ended { sound.chime(@journey.body().size()) }
 }
 
@@ -103,7 +97,7 @@ fn go_on_with(next: Journey) {
 fn place_log(along: Journey) {
   @play = Play(along)
   @knocks = Knocks()
-  @came_on_foot = false
+  arrival.leave_behind()
 }
 
 fn save() {

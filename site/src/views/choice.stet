@@ -1,7 +1,7 @@
 // The choice that's offered in a patch of sunlight.
 import widgets/list_keys
+import ../arrival
 import ../body { Part }
-import ../controls
 import ../game
 import ../journey { MarkKind }
 import ../routes { way_for }
@@ -13,7 +13,7 @@ pub view Choice() {
   task open { mouse.note_cards_opening() }
 
   <section class="choice" aria-label="Parts that can wake">
-    <div class="cards" class.untouchable={controls.expects_stray_taps}>
+    <div class="cards" class.untouchable={arrival.is_recent}>
       for part in game.journey.body().choices() { <Card part={part}/> }
     </div>
   </section>
@@ -52,7 +52,7 @@ view Card(part: Part) {
 
 // The two keys that move the log also move along the cards.
 pub fn move(way: list_keys.Move) {
-  if game.marked_card is not none and game.expects_stray_keys { return }
+  if game.marked_card is not none and arrival.is_here { return }
 
   parts = game.journey.body().choices()
   current = parts.find_where(part => game.eyed == part)

@@ -1,5 +1,5 @@
 // The other log and its gift, the ghosts, and the list of the bodies that they were.
-import ../controls
+import ../arrival
 import ../dialogs
 import ../game
 import ../glass
@@ -53,7 +53,8 @@ pub view Ending() {
     <ol>
       for n, stage in game.journey.stages key n { <Memory stage={stage}/> }
     </ol>
-    <p class.untouchable={controls.expects_stray_taps}>
+    // This takes the place of the paddles, so a tap may still be meant for those.
+    <p class.untouchable={arrival.is_recent}>
       "Pick a checkpoint above to grow another way, or "
       <button class="link" on.click={dialogs.ask_to_start_over()}>"start over"</button>
       "."

@@ -1,6 +1,7 @@
 // Tells a mouse that points at a card from one that only lies where a card has opened.
 import browser
 import page { Rect }
+import ../arrival
 import ../body { Part }
 import ../game
 
@@ -10,7 +11,7 @@ var last_move: browser.PointerEvent? = none
 pub var is_resting = false
 
 // A mouse that hasn't been seen since the page loaded may have lain anywhere during a crossing.
-pub fn note_cards_opening() { @is_resting = game.came_on_foot or @last_move is not none }
+pub fn note_cards_opening() { @is_resting = arrival.is_here or @last_move is not none }
 
 // This hears each move before a card does, and also while the cards are untouchable.
 task listen {
