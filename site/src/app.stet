@@ -2,6 +2,7 @@
 import notices { Notices }
 import widgets/dialog
 import widgets/tooltips
+import ./choosing
 import ./controls
 import ./dialogs
 import ./game
@@ -10,7 +11,6 @@ import ./speaker { Speaker, WebAudio }
 import ./views/caption { Caption }
 import ./views/choice { Choice }
 import ./views/ending { Ending }
-import ./views/focus { FocusKeeper }
 import ./views/paddles { Paddle }
 import ./views/scene { Scene }
 import ./views/sea_glass { Tally }
@@ -28,7 +28,7 @@ claim never uses Speaker.play except [sound.strike]
 
 view Page() {
   <main
-    id="page"
+    id={choosing.page_id}
     class="light hour-{game.journey.at}"
     class.dusk={game.journey.phase() == :ended}
     tabindex="-1"
@@ -54,7 +54,6 @@ view Page() {
     if dialogs.is_shelf_open { <ShelfDialog/> }
     <dialog.ConfirmDialog/>
     <tooltips.Tooltips/>
-    <FocusKeeper id="page"/>
   </main>
 }
 
@@ -71,20 +70,17 @@ task animate {
 
 fn press(event: KeyEvent) {
   sound.unlock()
-  push = controls.push_for(event.code)
-  is_move = push != :neither and not (event.ctrl or event.alt or event.meta)
-  if is_move { event.prevent_default() }
+  push = if event.ctrl or event.alt or event.meta {
+    :neither
+  } else {
+    controls.push_for(event.code)
+  }
+
+  if push != :neither { event.prevent_default() }
 
   // A held key counts once. The one that carried the log into the sunlight is usually still down.
   if event.repeat { return }
   toolbar.press(event)
-
-  // A click takes the focus from the cards, but Enter should still wake the part.
-  if event.key == "Enter" and event.target_is_self and game.eyed is some(part) { game.wake(part) }
-
-  if not is_move { return }
-  controls.hold(event.code, push)
-  if game.journey.phase() == :choosing {
-    choice.move(if push == :left { :previous } else { :next })
-  }
+  if push != :neither { controls.hold(event.code, push) }
+  choosing.press(event, push)
 }

@@ -1,8 +1,8 @@
 import test_tabs { becomes_true, css, role, wait }
 import ./body { walker }
 import ./player {
-  arrive, cross, highlighted, marks, open_game, open_walker, outcome, parts_drawn, place_of, point,
-  resume,
+  arrive, cross, highlighted, marks, offers, open_game, open_walker, outcome, parts_drawn, place_of,
+  point, resume,
 }
 
 with test_tabs
@@ -69,6 +69,17 @@ test "on any screen, taps that go on where the paddles were change nothing as th
 
     wait(200ms)
   }
+}
+
+test "the cards ignore taps for the whole second, even after going by the trail" {
+  set_time_limit(120s)
+  tab = resume([:leg])
+  arrive(tab)
+  tab.press_in("Go to checkpoint 1, where a leg woke", "enter")
+  wait(200ms)
+  expect offers(tab).size == 3 and tab.count(css(".cards.untouchable")) == 1
+  wait(1s)
+  expect tab.count(css(".cards.untouchable")) == 0
 }
 
 test "one press too many, just after arriving, doesn't change an earlier choice" {

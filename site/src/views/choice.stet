@@ -1,19 +1,17 @@
-// The choice that's offered in a patch of sunlight.
-import widgets/list_keys
-import ../arrival
+// The cards that are offered in a patch of sunlight. choosing.stet says which presses they heed.
 import ../body { Part }
+import ../choosing
 import ../game
 import ../journey { MarkKind }
 import ../routes { way_for }
 import ../words
 import ./figure { Portrait }
-import ./mouse
 
 pub view Choice() {
-  task open { mouse.note_cards_opening() }
+  task open { choosing.note_cards_opening() }
 
   <section class="choice" aria-label="Parts that can wake">
-    <div class="cards" class.untouchable={arrival.is_recent}>
+    <div class="cards" class.untouchable={choosing.ignores_taps}>
       for part in game.journey.body().choices() { <Card part={part}/> }
     </div>
   </section>
@@ -29,17 +27,19 @@ view Card(part: Part) {
   live title = "Wake {words.part_name(@body, part)}"
 
   <button
-    id="offer-{part.name}"
+    id={choosing.card_id(part)}
     class="plain offer"
     class.eyed={game.eyed == part}
     aria-label={@title}
     aria-describedby="about-{part.name}"
     autofocus={game.eyed == part}
     on.focus={game.eye(part)}
-    on.pointermove={if event.touch or not mouse.is_resting { game.eye(part) }}
+    on.pointermove={choosing.point_at(part, event.touch)}
     on.click={game.wake(part)}
   >
-    if game.marked_card is some(mark) and mark.part == part { <mark>{mark_label(mark.kind)}</mark> }
+    if game.marked_card is some(mark) and mark.part == part {
+      <mark id={choosing.mark_id(part)}>{mark_label(mark.kind)}</mark>
+    }
     <span class="picture"><Portrait body={@body} newest={part}/></span>
     <strong>{@title}</strong>
     <span id="about-{part.name}">
@@ -48,14 +48,4 @@ view Card(part: Part) {
       <span class="way {way_for(part).name}">"On to {way_for(part).title}"</span>
     </span>
   </button>
-}
-
-// The two keys that move the log also move along the cards.
-pub fn move(way: list_keys.Move) {
-  if game.marked_card is not none and arrival.is_here { return }
-
-  parts = game.journey.body().choices()
-  current = parts.find_where(part => game.eyed == part)
-  next = list_keys.item_after(way, current, parts.size, :wrap, _ => true) else return
-  game.eye(parts[next])
 }
