@@ -2,6 +2,7 @@
 import storage
 import ./arrival
 import ./body { Part, grown_size }
+import ./camera
 import ./controls
 import ./finds
 import ./journey { Journey }
@@ -9,15 +10,11 @@ import ./knocks { Knocks }
 import ./play { Play }
 import ./saved { Saved }
 import ./sound
-import ./vector { Vector, easing }
 
 live slot = storage.slot("journey", Saved {}, on.outside_change: catch_up())
 
 var play = Play(@slot.value.restore())
 pub var knocks = Knocks()
-
-// The place that the picture is centered on, measured from the start of this stretch.
-pub var camera = Vector(look_ahead, 0.0)
 
 // Views read the play through these, so that one that shows the journey isn't drawn every frame.
 pub live journey = @play.journey
@@ -33,20 +30,15 @@ tested claim if @journey.has_reached(grown_size) {
   finds.all.best(@journey.stages[grown_size].body()) is some(best) and best >= @journey.total()
 }
 
-const look_ahead = 110.0
-
-// How far the other log lies beyond the end of the last stretch.
-pub const meeting_gap = 150.0
-
 task open {
   finds.shelve(@journey)  // It may have been finished before there was a shelf.
-  @camera = camera_target()
+  camera.cut_to(@play)
 }
 
 pub fn advance(seconds: F64) {
   @play.advance(controls.push, seconds)
   if @journey.phase() == :traveling { follow_log() }
-  @camera += (camera_target() - @camera) * easing(3.5, seconds)
+  camera.follow(@play, seconds)
 }
 
 fn follow_log() {
@@ -65,7 +57,7 @@ pub fn wake(part: Part) {
   var next = copy @journey
   if not next.wake(part) { return }
 
-  @camera.x -= @ground.length
+  camera.pass_stretch(@ground.length)
   go_on_with(next)
   sound.chime(@journey.body().size())
 }
@@ -81,12 +73,12 @@ pub fn return_to(checkpoint: Int) {
 
   go_on_with(next)
   controls.release_all()
-  @camera = camera_target()
+  camera.cut_to(@play)
 }
 
 pub fn start_over() {
   go_on_with(Journey())
-  @camera = camera_target()
+  camera.cut_to(@play)
 }
 
 fn go_on_with(next: Journey) {
@@ -116,16 +108,5 @@ fn catch_up() {
   place_log(newest.restore())
   finds.shelve(@journey)
   controls.release_all()
-  @camera = camera_target()
-}
-
-// The camera follows the ground under the log, so that it doesn't bounce with every tumble.
-fn camera_target() -> Vector {
-  if @journey.phase() == :ended { return Vector(@ground.length + meeting_gap / 2.0, -56.0) }
-  if @journey.has_arrived { return Vector(@ground.length, 0.0) }
-
-  // It looks back at spilled glass, which would otherwise land off the edge of a phone's screen.
-  x = @attempt.position().x
-  lead = if @attempt.glass.has_spilled_near(x) { -80.0 } else { look_ahead }
-  Vector(x + lead, 0.75 * min(@ground.level(x), 40.0))
+  camera.cut_to(@play)
 }

@@ -5,6 +5,9 @@ import ./ground { Ground }
 import ./pose { Pose }
 import ./ticker { Ticker }
 
+// How far the other log lies beyond the end of the last stretch.
+pub const meeting_gap = 150.0
+
 const level_sand = Ground([])
 const spacing = 165.0
 const pace = 105.0

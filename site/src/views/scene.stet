@@ -1,7 +1,9 @@
 // The whole picture, which fills the window.
 import ../body { grown_size }
+import ../camera
 import ../creature { hover_height }
 import ../game
+import ../procession { meeting_gap }
 import ../vector { Vector }
 import ./backdrop { Backdrop }
 import ./ending { Ghosts, Gift, OtherLog }
@@ -42,15 +44,15 @@ pub view Scene() {
     aria-label="The beach"
   >
     <defs><sunlight.SunlightPaint/></defs>
-    <g transform={svg.placed(Vector(0.0, -0.3 * game.camera.y))}>
+    <g transform={svg.placed(Vector(0.0, -0.3 * camera.center.y))}>
       <Backdrop
-        distance={@distance_behind + game.camera.x}
+        distance={@distance_behind + camera.center.x}
         stage={game.journey.at}
         width={@extent.x}
       />
       if game.journey.phase() == :ended { <Ghosts width={@extent.x}/> }
     </g>
-    <g transform={svg.placed(-game.camera)}><Beach key={game.journey.at}/></g>
+    <g transform={svg.placed(-camera.center)}><Beach key={game.journey.at}/></g>
   </svg>
 }
 
@@ -58,7 +60,7 @@ view Beach() {
   live at = game.journey.at
 
   // The last patch of sunlight is the other log's, and the player stops just short of it.
-  live goal = game.ground.length + (if @at == grown_size { game.meeting_gap } else { 0.0 })
+  live goal = game.ground.length + (if @at == grown_size { meeting_gap } else { 0.0 })
   live checkpoints: List<F64> = if @at == 0 { [@goal] } else { [0.0, @goal] }
 
   // A part stays golden from when it's first eyed until the log sets off with it.
