@@ -1,19 +1,15 @@
-// The state of the game, and the moves that change it.
-import storage
+// The state of the game, and the moves that change it. Each move that changes the journey saves it.
 import ./arrival
-import ./body { Part, grown_size }
+import ./autosave
+import ./body { Part }
 import ./camera
 import ./controls
-import ./finds
 import ./journey { Journey }
 import ./knocks { Knocks }
 import ./play { Play }
-import ./saved { Saved }
 import ./sound
 
-live slot = storage.slot("journey", Saved {}, on.outside_change: catch_up())
-
-var play = Play(@slot.value.restore())
+var play = Play(autosave.load())
 pub var knocks = Knocks()
 
 // Views read the play through these, so that one that shows the journey isn't drawn every frame.
@@ -25,15 +21,7 @@ pub live marked_card = @journey.marked_card()
 pub live ground = @journey.stretch().ground
 pub live pose = @play.pose()
 
-// Whatever the player does next, the total that they can see is already safe on the shelf.
-tested claim if @journey.has_reached(grown_size) {
-  finds.all.best(@journey.stages[grown_size].body()) is some(best) and best >= @journey.total()
-}
-
-task open {
-  finds.shelve(@journey)  // It may have been finished before there was a shelf.
-  camera.cut_to(@play)
-}
+task aim_camera { camera.cut_to(@play) }
 
 pub fn advance(seconds: F64) {
   @play.advance(controls.push, seconds)
@@ -47,7 +35,7 @@ fn follow_log() {
 
   arrival.begin()
   controls.release_all()
-  save()
+  autosave.save()
   if @journey.phase() == :ended { sound.chime(@journey.body().size()) }
 }
 
@@ -58,7 +46,8 @@ pub fn wake(part: Part) {
   if not next.wake(part) { return }
 
   camera.pass_stretch(@ground.length)
-  go_on_with(next)
+  place_log(next)
+  autosave.save()
   sound.chime(@journey.body().size())
 }
 
@@ -71,42 +60,26 @@ pub fn return_to(checkpoint: Int) {
   var next = copy @journey
   if not next.return_to(checkpoint) { return }
 
-  go_on_with(next)
+  jump_to(next)
+  autosave.save()
+}
+
+pub fn start_over() {
+  jump_to(Journey())
+  autosave.save()
+}
+
+// Takes the log to another part of the beach. The picture cuts to it, and a key that's held was
+// meant for the old place.
+pub fn jump_to(next: Journey) {
+  place_log(next)
   controls.release_all()
   camera.cut_to(@play)
 }
 
-pub fn start_over() {
-  go_on_with(Journey())
-  camera.cut_to(@play)
-}
-
-fn go_on_with(next: Journey) {
-  place_log(next)
-  save()
-}
-
+// By itself, this lets play run on: a held key still counts, and the picture glides after the log.
 fn place_log(along: Journey) {
   @play = Play(along)
   @knocks = Knocks()
   arrival.leave_behind()
-}
-
-fn save() {
-  // A frozen tab doesn't hear of saves. If it missed one, this runs `catch_up` at once, and so that
-  // save replaces the move that was just made.
-  @slot.read_again()
-
-  // The shelf goes first, or a tab that follows this save could be the one to get the news.
-  finds.shelve(@journey)
-  @slot.set(Saved.of(@journey))
-}
-
-// All tabs play one journey, so that one that was left open can't save an older one over it.
-fn catch_up() {
-  newest = @slot.found else return
-  place_log(newest.restore())
-  finds.shelve(@journey)
-  controls.release_all()
-  camera.cut_to(@play)
 }
