@@ -19,7 +19,7 @@ pub fn load() -> Journey { @slot.value.restore() }
 
 // A save may have been finished before there was a shelf, or have a better total that was never
 // shelved.
-task shelve_what_was_loaded { finds.shelve(game.journey) }
+task shelve_what_was_loaded { finds.update(game.journey) }
 
 pub fn save() {
   // A frozen tab doesn't hear of saves. If it missed one, this runs `follow_other_tab` at once, and
@@ -27,7 +27,7 @@ pub fn save() {
   @slot.read_again()
 
   // The shelf goes first, or a tab that follows this save could be the one to get the news.
-  finds.shelve(game.journey)
+  finds.update(game.journey)
   @slot.set(Saved.of(game.journey))
 }
 
@@ -35,5 +35,5 @@ pub fn save() {
 fn follow_other_tab() {
   newest = @slot.found else return
   game.jump_to(newest.restore())
-  finds.shelve(game.journey)
+  finds.update(game.journey)
 }

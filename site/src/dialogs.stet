@@ -11,7 +11,7 @@ pub live is_any_open = @is_shelf_open or ask_to_start_over.running
 
 pub fn open_shelf() {
   controls.release_all()
-  finds.catch_up()
+  finds.read_again()
   @is_shelf_open = true
 }
 

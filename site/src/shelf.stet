@@ -22,10 +22,10 @@ pub fn Shelf.best(self, body: Body) -> Int? { @bests.get(body) }
 
 pub fn Shelf.found(self) -> Int { grown_bodies.count(body => @bests.has(body)) }
 
-// The body that got to the other log, if one has, and the journey's total, wherever the log is now.
-pub fn finish_of(journey: Journey) -> (Body, Int)? {
+// What a journey counts for on the shelf: the body that got to the other log, if one has, and the
+// total as it is now, wherever the log is.
+pub fn entry_for(journey: Journey) -> (Body, Int)? {
   claim (result is not none) == journey.has_reached(grown_size)
-  claim if journey.phase() == :ended { result == (journey.body(), journey.total()) }
   claim if result is some((body, total)) {
     body == journey.stages[grown_size].body()
       and body.size() == grown_size

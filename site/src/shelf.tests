@@ -11,10 +11,10 @@ test "a body keeps its best total, whatever order its parts woke in" {
 }
 
 test "only a finished journey is shelved, and its glass counts wherever the log is" {
-  expect finish_of(journey_through(walker)) is none
+  expect entry_for(journey_through(walker)) is none
   var journey = finished_walker()
-  expect finish_of(journey) == (body_of(walker), 9)
-  expect journey.return_to(1) and finish_of(journey) == (body_of(walker), 9)
+  expect entry_for(journey) == (body_of(walker), 9)
+  expect journey.return_to(1) and entry_for(journey) == (body_of(walker), 9)
 }
 
 test "a full shelf comes back from JSON" {
