@@ -2,7 +2,11 @@
 import ../finds
 import ../game
 import ../glass
+import ../journey { Phase }
+import ../shelf { News }
 import ../words
+
+const title = "Driftwood Learns to Walk"
 
 data Lines { heading: Text, detail: Text }
 
@@ -30,33 +34,32 @@ fn at_checkpoint() -> Text {
   "{opening} Pick a card, or use ← → and Enter."
 }
 
+type Lesson = rolling | gathering | balancing | going_on
+
+const second_glass_stretch = glass.first_stretch + 1
+
+// What the sky teaches at the start of a stretch. A player who hasn't earned any glass yet hears of
+// it again, for as long as there's a gauge to heed.
+table lesson_for(stretch: Int, has_gauge: Bool, total: Int) -> Lesson {
+  0                            | _    | _ => :rolling
+  glass.first_stretch          | _    | _ => :gathering
+  _                            | true | 0 => :gathering
+  caption.second_glass_stretch | _    | _ => :balancing
+  _                            | _    | _ => :going_on
+}
+
 fn before_setting_off() -> Lines {
-  if game.journey.at == 0 {
-    return Lines {
-      heading: "Driftwood Learns to Walk",
-      detail: "Two logs wash ashore, a whole beach apart. Hold → or ← to roll.",
-    }
-  }
-
-  // A journey that was saved before there was glass may meet it on a later stretch.
-  is_new_to_glass = game.attempt.has_gauge() and game.journey.total() == 0
-  if game.journey.at == glass.first_stretch or is_new_to_glass {
-    return Lines {
-      heading: game.journey.stretch().name,
-      detail: "{words.gait_name(game.journey.body())} now. Pick up sea glass for the other log. "
-        + "A tumble spills it, so let go when the gauge warns you.",
-    }
-  }
-
-  advice = if game.journey.at == 4 {
-    "Let go now and then to keep your balance."
-  } else {
-    "Hold → to go on."
-  }
-
+  lesson = lesson_for(game.journey.at, game.attempt.has_gauge(), game.journey.total())
+  gait = words.gait_name(game.journey.body())
   Lines {
-    heading: game.journey.stretch().name,
-    detail: "{words.gait_name(game.journey.body())} now, with the same two keys. {advice}",
+    heading: if lesson == :rolling { title } else { game.journey.stretch().name },
+    detail: match lesson {
+      :rolling => "Two logs wash ashore, a whole beach apart. Hold → or ← to roll."
+      :gathering => "{gait} now. Pick up sea glass for the other log. "
+        + "A tumble spills it, so let go when the gauge warns you."
+      :balancing => "{gait} now, with the same two keys. Let go now and then to keep your balance."
+      :going_on => "{gait} now, with the same two keys. Hold → to go on."
+    },
   }
 }
 
@@ -71,6 +74,15 @@ fn hint() -> Lines? {
   Lines { heading: "Stuck?", detail }
 }
 
+table news_line(phase: Phase, news: News?) -> Str? {
+  :choosing | some(:new_best) => "A new best for your shelf!"
+  :ended    | some(:new_best) => "A new best for this body!"
+  :ended    | some(:new_body) => "A new body for your shelf!"
+  _         | _               => none
+}
+
+live shelf_news = news_line(game.journey.phase(), finds.news)
+
 pub view Caption() {
   <div class="caption" role="status">
     if @lines is some(lines) {
@@ -79,10 +91,11 @@ pub view Caption() {
         <p>{lines.detail}</p>
       </hgroup>
     }
-    if game.journey.phase() == :choosing and finds.news == :new_best {
-      <strong class="news">"A new best for your shelf!"</strong>
+    if game.journey.phase() == :ended {
+      <Outcome/>
+    } else if @shelf_news is some(line) {
+      <strong class="news">{line}</strong>
     }
-    if game.journey.phase() == :ended { <Outcome/> }
   </div>
 }
 
@@ -97,10 +110,6 @@ view Outcome() {
         "You brought {@pieces}."
       }
     </span>
-    match finds.news {
-      some(:new_body) => <strong>"A new body for your shelf!"</strong>
-      some(:new_best) => <strong>"A new best for this body!"</strong>
-      none => {}
-    }
+    if @shelf_news is some(line) { <strong>{line}</strong> }
   </div>
 }

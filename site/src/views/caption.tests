@@ -77,3 +77,11 @@ test "while the total is 0, the sky explains the glass to each body that has a g
   tab.click("Wake a head")
   expect sky(tab) == ["Walking now, with the same two keys. Hold → to go on."]
 }
+
+test "each stretch has its lesson, with glass and without" {
+  lessons = [0, 5].map(total => List.filled_by(7, n => lesson_for(n, n is 3..=5, total)))
+  expect lessons == [
+    [:rolling, :going_on, :going_on, :gathering, :gathering, :gathering, :going_on],
+    [:rolling, :going_on, :going_on, :gathering, :balancing, :going_on, :going_on],
+  ]
+}
