@@ -27,6 +27,8 @@ pub fn offered_on(stretch: Int) -> Size {
   if stretch >= first_stretch { per_stretch } else { 0 }
 }
 
+pub fn is_offered_on(stretch: Int) -> Bool { offered_on(stretch) > 0 }
+
 // The pieces span the whole stretch, from the edge of one patch of sunlight to the next. No body
 // needs them any closer together, which stretch.tests shows for every stretch that there is.
 pub fn first_places(body: Body, ground: Ground) -> List<F64> {

@@ -51,7 +51,7 @@ pub view Ghosts(width: F64) {
 pub view Ending() {
   <section class="ending" aria-label="Every body along the way">
     <ol>
-      for n, stage in game.journey.stages key n { <Memory stage={stage}/> }
+      for n, stage in game.journey.stages key n { <Memory number={n} stage={stage}/> }
     </ol>
     // This takes the place of the paddles, so a tap may still be meant for those.
     <p class.untouchable={arrival.is_recent}>
@@ -62,14 +62,14 @@ pub view Ending() {
   </section>
 }
 
-view Memory(stage: Stage) {
+view Memory(number: Int, stage: Stage) {
   <li>
     <span class="picture"><Portrait body={stage.body()} newest={stage.woke}/></span>
     <strong>{words.gait_name(stage.body())}</strong>
     <span class="place">{stage.stretch.name}</span>
     if stage.best is some(best) {
       <span class="tumbles">{best.tumbles.with_noun("tumble", "tumbles")}</span>
-      if stage.body().size() >= glass.first_stretch {
+      if glass.is_offered_on(number) {
         <span class="brought" role="img" aria-label={words.pieces(best.glass, glass.per_stretch)}>
           <Pips filled={best.glass}/>
         </span>

@@ -60,12 +60,12 @@ pub view Pips(filled: Int, of: Int = glass.per_stretch) {
 pub view Tally() {
   live carried = game.attempt.glass.carried()
 
-  if game.journey.stages.size > glass.first_stretch {
+  if glass.is_offered_on(game.journey.stages.size - 1) {
     <div class="tally" role="status" aria-label="Sea glass">
       <p class="total">
         <Pips filled={1} of={1}/>"Total {game.journey.total()} of {glass.per_journey}"
       </p>
-      if game.journey.at >= glass.first_stretch and not game.journey.has_arrived {
+      if glass.is_offered_on(game.journey.at) and not game.journey.has_arrived {
         <p class="carrying">"Carrying {@carried}"</p>
       }
     </div>

@@ -21,7 +21,7 @@ pub view Trail() {
 view Track(stage: Int) {
   <div class="track">
     <span style.width="{percent_crossed(stage)}%"></span>
-    if stage >= glass.first_stretch and game.journey.stages.get(stage) is some(found) {
+    if glass.is_offered_on(stage) and game.journey.stages.get(stage) is some(found) {
       name = "{found.stretch.name}: {words.pieces(found.glass(), glass.per_stretch)}"
       <div class="earned" role="img" aria-label={name} data-tip={name}>
         <Pips filled={found.glass()}/>
