@@ -16,20 +16,34 @@
   --bark: #4d382b;
   --leaf: #8fbf6a;
   --eye: #2c1f18;
+
+  /* The paddles are laid out by these, and the notice keeps clear of them. */
+  --paddle-size: 4.75rem;
+  --paddle-inset: 1.25rem;
 }
 
-main { position: fixed; inset: 0; overflow: clip; color: var(--ink); outline: none; user-select: none; -webkit-user-select: none }
+main {
+  position: fixed;
+  inset: 0;
+  overflow: clip;
+  background: linear-gradient(var(--sky), var(--haze) 48%);
+  color: var(--ink);
+  outline: none;
+  user-select: none;
+  -webkit-user-select: none;
+  transition: --sky 3s, --haze 3s, --sea 3s, --sand 3s;
+
+  /* The cards or the ending stand at the foot of the window, and a notice stands on top of them. */
+  display: flex;
+  flex-direction: column;
+  justify-content: flex-end;
+}
 
 /* The journey takes a day, and each stretch has its hour. These are registered so that they can fade. */
 @property --sky { syntax: "<color>"; inherits: true; initial-value: #b3bfe0 }
 @property --haze { syntax: "<color>"; inherits: true; initial-value: #ffdcc0 }
 @property --sea { syntax: "<color>"; inherits: true; initial-value: #6f9fb8 }
 @property --sand { syntax: "<color>"; inherits: true; initial-value: #f3d7b6 }
-
-main {
-  background: linear-gradient(var(--sky), var(--haze) 48%);
-  transition: --sky 3s, --haze 3s, --sea 3s, --sand 3s;
-}
 
 .hour-0 { --sun-height: -14px }
 .hour-1 { --sky: #9fc6e6; --haze: #fdebcf; --sea: #5ba5bb; --sand: #f5dcb2; --sun-height: -80px }
@@ -39,9 +53,6 @@ main {
 .hour-5 { --sky: #a9b6d8; --haze: #ffdda0; --sea: #528fa8; --sand: #f4cf98; --sun-height: -85px }
 .hour-6 { --sky: #bd9fca; --haze: #ffbd87; --sea: #667fa8; --sand: #eebf96; --sun-height: -26px }
 .dusk { --sky: #22245a; --haze: #b56a8c; --sea: #3a4380; --sand: #c79d94; --sun-height: 14px; --starlight: .9; --sky-text: var(--paper) }
-
-/* The cards or the ending stand at the foot of the window, and a notice stands on top of them. */
-main { display: flex; flex-direction: column; justify-content: flex-end }
 
 .notice {
   position: relative;
@@ -58,14 +69,17 @@ main { display: flex; flex-direction: column; justify-content: flex-end }
 
 .notice > * { display: flex; align-items: center; gap: .7rem; margin: 0 }
 
-/* A card's mark sticks out above it. */
+/* A card's mark sticks out above it, as views/choice.css has it. */
 .notice:has(~ .choice) { margin-bottom: 1.25rem }
 
 /* Where it doesn't fit between the paddles, it goes above them. */
-.notice:has(~ .paddle) { max-width: calc(100% - 13rem) }
+.notice:has(~ .paddle) {
+  --clearance: calc(var(--paddle-inset) + var(--paddle-size) + .5rem);
+  max-width: calc(100% - 2 * var(--clearance));
+}
 
 @media (width < 460px) {
-  .notice:has(~ .paddle) { max-width: calc(100% - 1rem); margin-bottom: 6.5rem }
+  .notice:has(~ .paddle) { max-width: calc(100% - 1rem); margin-bottom: var(--clearance) }
 }
 
 /* In a short window, the log is just above the cards. */

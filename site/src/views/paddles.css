@@ -1,10 +1,10 @@
 .paddle {
   position: absolute;
-  bottom: 1.25rem;
+  bottom: var(--paddle-inset);
   display: grid;
   place-items: center;
-  width: 4.75rem;
-  height: 4.75rem;
+  width: var(--paddle-size);
+  height: var(--paddle-size);
   border-radius: 1.4rem;
   background: var(--paper);
   box-shadow: 0 5px 0 #4d382b40;
@@ -14,6 +14,6 @@
   transition: translate .08s, box-shadow .08s, background .08s;
 }
 
-.left { left: 1.25rem }
-.right { right: 1.25rem }
+.left { left: var(--paddle-inset) }
+.right { right: var(--paddle-inset) }
 .held { translate: 0 4px; box-shadow: 0 1px 0 #4d382b40; background: var(--gold) }
