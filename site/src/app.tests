@@ -1,7 +1,22 @@
 import test_tabs { BrowserTab, css, role, wait }
-import ./player { cross, open_game, parts_drawn, place_of, resume, screens }
+import ./player {
+  arrive, cross, marks, offers, open_game, parts_drawn, place_of, resume, screens, sky,
+}
 
 with test_tabs
+
+test "the README's example runs as shown" {
+  set_time_limit(120s)
+  tab = open_game()
+  arrive(tab)
+  expect offers(tab) == ["Wake an arm", "Wake a leg", "Wake a neck"]
+  tab.press("right")
+  expect parts_drawn(tab) == [0, 0, 1, 0, 0, 0]
+  tab.press("enter")
+  expect sky(tab) == ["Hopping now, with the same two keys. Hold → to go on."]
+  tab.click(css("nav button:first-of-type"))
+  expect marks(tab) == ["Your choice", "Wake a leg"]
+}
 
 test "random clicks, keys and reloads break nothing" {
   set_time_limit(120s)
