@@ -70,12 +70,7 @@ task animate {
 
 fn press(event: KeyEvent) {
   sound.unlock()
-  push = if event.ctrl or event.alt or event.meta {
-    :neither
-  } else {
-    controls.push_for(event.code)
-  }
-
+  push = controls.push_for(event)
   if push != :neither { event.prevent_default() }
 
   // A held key counts once. The one that carried the log into the sunlight is usually still down.

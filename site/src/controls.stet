@@ -9,7 +9,12 @@ var holds: List<Hold> = []
 // If both ways are held, the later one wins.
 pub live push: Push = @holds.last()?.push else :neither
 
-pub table push_for(code: Str) -> Push {
+// With Ctrl, Alt or Meta, a key is left to the browser.
+pub fn push_for(event: KeyEvent) -> Push {
+  if event.ctrl or event.alt or event.meta { :neither } else { push_for_code(event.code) }
+}
+
+table push_for_code(code: Str) -> Push {
   "ArrowLeft" or "KeyA"  => :left
   "ArrowRight" or "KeyD" => :right
   else                   => :neither
