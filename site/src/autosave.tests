@@ -2,7 +2,7 @@ import json
 import random
 import test_tabs { BrowserTab, css }
 import ./journey { Crossing, Journey, journey_through }
-import ./player { cross, open_game, parts_drawn, resume }
+import ./player { cross, open_game, parts_drawn, resume, start_over }
 import ./saved { Saved }
 
 with test_tabs
@@ -20,8 +20,7 @@ test "a reload keeps an open choice, a part that woke, a step back, and a fresh 
   tab.reload()
   expect tab.has_text("Wake a neck", "Your choice")
 
-  tab.click("Start over")
-  tab.click("Wash ashore again")
+  start_over(tab)
   tab.reload()
   expect tab.is_disabled("Still ahead: checkpoint 1")
 }

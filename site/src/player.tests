@@ -6,7 +6,7 @@ import ./journey { finished_walker }
 import ./saved { Saved }
 import ./vector { Vector }
 
-// The widths and heights that "any screen" means: phones held either way, tablets and laptops.
+// The widths and heights to try a layout on: phones held either way, tablets and laptops.
 pub const screens = [
   (320, 568), (375, 553), (390, 740), (390, 800), (480, 320), (568, 320), (800, 390), (820, 1100),
   (1024, 768), (1280, 720), (1280, 800), (1366, 660),
