@@ -111,7 +111,7 @@ These are only tested.
 
 ## The code
 
-`stet test` runs the tests, in about twelve minutes, and `stet prove` proves the claims. Each test run tries some 7,000 runs of keys, from all along every stretch. That's still a sample, so after changing the physics or the routes, also run `stet test site/src/stretch.tests --for 90s`.
+`stet test` runs the tests, in about a quarter of an hour, and `stet prove` proves the claims. Each test run tries some 7,000 runs of keys, from all along every stretch. That's still a sample, so after changing the physics or the routes, also run `stet test site/src/stretch.tests --for 90s`.
 
 The code is in site/src.
 
